@@ -1,0 +1,98 @@
+// A crew's day plan, and the text that planners and fixers see it as.
+
+const minutes_per_day = 24 * 60
+
+// Minutes since midnight. The day's last activity may end at 24:00.
+pub type Minute = Int where 0 <= it <= minutes_per_day
+
+pub data Slot { start: Minute, end: Minute } where start < end
+
+// The details, such as `crew=ana` or `watts=900`, only mean something to the fixers.
+pub data Activity { slot: Slot, is_pinned: Bool = false, details: List<Text> = [] }
+
+// The activities, by name.
+pub type Plan = Map<Text, Activity>
+
+pub table Problem | message: Str {
+  too_few_words   | "expected NAME START END, and then pinned or movable"
+  bad_time        | "a time is written HH:MM, from 00:00 to 24:00"
+  ends_too_soon   | "an activity has to end after it starts"
+  past_midnight   | "the activity would end after 24:00"
+  bad_status      | "the fourth word has to be pinned or movable"
+  name_taken      | "the plan already has an activity of that name"
+}
+
+// A mistake in any of the program's inputs, which are all read by lines.
+pub data BadLine { number: Int, message: Text }
+
+pub BadLine is Shown {
+  fn text(self) -> Text { "line {@number}: {@message}" }
+}
+
+pub fn is_blank_or_comment(line: Str) -> Bool {
+  line.is_blank() or line.trim_start().starts_with("#")
+}
+
+pub fn parse_time(word: Str) -> Minute {
+  if word.size != 5 or word[2] != ':' { fail Problem.bad_time }
+  hour = word.bytes[..2].parse_digits(10) else fail Problem.bad_time
+  minute = word.bytes[3..].parse_digits(10) else fail Problem.bad_time
+  if hour > 24 or minute > 59 { fail Problem.bad_time }
+  Minute.of(hour * 60 + minute) else fail Problem.bad_time
+}
+
+fn format_time(time: Minute) -> Text { "{(time / 60).zero_pad(2)}:{(time % 60).zero_pad(2)}" }
+
+pub fn parse_slot(start_word: Str, end_word: Str) -> Slot {
+  start = parse_time(start_word)
+  end = parse_time(end_word)
+  if end <= start { fail Problem.ends_too_soon }
+  Slot { start, end }
+}
+
+pub fn Slot.moved_to(self, start: Minute) -> Slot {
+  end = Minute.of(start + @end - @start) else fail Problem.past_midnight
+  Slot { start, end }
+}
+
+fn read_activity(edit plan: Plan, words: [Str]) {
+  [name, start, end, status, ..] = words else fail Problem.too_few_words
+
+  // The word is required either way, so that a misspelling can't unpin an activity.
+  is_pinned = match status {
+    "pinned" => true
+    "movable" => false
+    else => fail Problem.bad_status
+  }
+
+  if plan.has(name) { fail Problem.name_taken }
+  details = words[4..].map(word => copy word)
+  plan[name] = Activity { slot: parse_slot(start, end), is_pinned, details }
+}
+
+pub fn parse(text: Str) -> Plan {
+  var plan: Plan = Map()
+  for index, line in text.lines() {
+    if is_blank_or_comment(line) { continue }
+    read_activity(edit plan, line.words().list()) catch problem {
+      fail BadLine { number: index + 1, message: problem.message }
+    }
+  }
+
+  plan
+}
+
+fn format_activity(name: Str, activity: Activity) -> Text {
+  status = if activity.is_pinned { "pinned" } else { "movable" }
+  details = activity.details.map(word => " {word}").join("")
+  "{name} {format_time(activity.slot.start)} {format_time(activity.slot.end)} {status}{details}\n"
+}
+
+// Lists the activities by start and then by name, so that a plan has one text however it came
+// about.
+pub fn format(plan: Plan) -> Text {
+  plan.entry_list()
+    .sorted_by(entry => (entry.value.slot.start, entry.key[..]))
+    .map(entry => format_activity(entry.key, entry.value))
+    .join("")
+}
