@@ -1,0 +1,96 @@
+// What a fixer says about a plan: any edits, one on each line, and then its verdict.
+import ./plans { Activity, BadLine, Plan }
+
+// What a fixer wants to become of one activity.
+pub type Edit = place(Activity) | drop
+
+// The edits are keyed by the activity's name.
+pub data Proposal { edits: Map<Text, Edit>, reason: Text = "" }
+
+pub type Reply = approve | propose(Proposal)
+
+table Problem     | message: Str {
+  unknown_line    | "expected move, add, drop, propose or approve, with the words that it takes"
+  unknown_name    | "the plan has no activity of that name"
+  comment_as_name | "a name can't begin with #"
+  edited_twice    | "this reply has already edited that activity"
+  approved_edits  | "a reply with edits has to end with propose"
+  no_edits        | "a proposal needs an edit"
+  no_verdict      | "the reply ended without approve or propose"
+  after_verdict   | "nothing can follow approve or propose"
+}
+
+// The activity as a plan has it once this edit is made.
+pub fn Edit.wanted(self) -> Activity? {
+  match self {
+    :place(activity) => activity
+    :drop => none
+  }
+}
+
+fn find(plan: Plan, name: Str) -> Activity { plan.get(name) else fail Problem.unknown_name }
+
+fn parse_edit(plan: Plan, words: [Str]) -> (Text, Edit) {
+  match words {
+    ["move", name, start] => {
+      activity = find(plan, name)
+      slot = activity.slot.moved_to(plans.parse_time(start))
+      (name, :place(Activity { ..activity, slot }))
+    }
+    ["move", name, start, end] =>
+      (name, :place(Activity { ..find(plan, name), slot: plans.parse_slot(start, end) }))
+    ["add", name, start, end, ..] => {
+      if name.starts_with("#") { fail Problem.comment_as_name }
+      if plan.has(name) { fail plans.Problem.name_taken }
+      details = words[4..].map(word => copy word)
+      (name, :place(Activity { slot: plans.parse_slot(start, end), details }))
+    }
+    ["drop", name] => {
+      if not plan.has(name) { fail Problem.unknown_name }
+      (name, :drop)
+    }
+    else => fail Problem.unknown_line
+  }
+}
+
+// A reply that's still being read.
+type Draft { edits: Map<Text, Edit> = Map(), verdict: Reply? = none }
+
+fn Draft.read_line(edit self, plan: Plan, words: [Str]) {
+  if @verdict is not none { fail Problem.after_verdict }
+  match words {
+    ["approve"] => {
+      if not @edits.is_empty() { fail Problem.approved_edits }
+      @verdict = :approve
+    }
+    ["propose", ..] => {
+      if @edits.is_empty() { fail Problem.no_edits }
+      @verdict = :propose(Proposal { edits: @edits, reason: words[1..].join(" ") })
+    }
+    else => {
+      (name, change) = parse_edit(plan, words)
+      if @edits.has(name) { fail Problem.edited_twice }
+      @edits[name] = change
+    }
+  }
+}
+
+// The verdict comes last so that a reply that was cut short, as when the first command of a
+// pipeline dies, can't pass for an approval or for a smaller proposal.
+pub fn parse(plan: Plan, text: Str) -> Reply {
+  var draft = Draft {}
+  lines = text.lines()
+  for index, line in lines {
+    if plans.is_blank_or_comment(line) { continue }
+    draft.read_line(plan, line.words().list()) catch e {
+      message = match e {
+        Problem(problem) => problem.message
+        plans.Problem(problem) => problem.message
+      }
+
+      fail BadLine { number: index + 1, message: "{message}: {line.trim()}" }
+    }
+  }
+
+  draft.verdict else fail BadLine { number: lines.size + 1, message: Problem.no_verdict.message }
+}

@@ -1,0 +1,65 @@
+fn read_reply(text: Str) -> Reply {
+  parse(plans.parse("run 09:00 10:00 movable crew=ana\nlab 13:00 15:00 movable"), text)
+}
+
+fn placed(start: Str, end: Str, details: List<Text> = []) -> Edit {
+  :place(Activity { slot: plans.parse_slot(start, end), details })
+}
+
+test "an approval may come with comments and blank lines" {
+  expect read_reply(each("approve", "approve\r\n", "# fine\n\n approve \n\n")) == :approve
+}
+
+test "a proposal moves, adds and drops activities" {
+  edits = Map.of_pairs<Text, Edit>([
+    ("run", placed("11:30", "12:30", ["crew=ana"])),
+    ("bike", placed("16:00", "16:45", ["crew=ben"])),
+    ("lab", :drop),
+  ])
+  expect read_reply("move run 11:30\nadd bike 16:00 16:45 crew=ben\ndrop lab\npropose it's dark\n")
+    == :propose(Proposal { edits, reason: "it's dark" })
+}
+
+test "a move with two times changes the length" {
+  edits = Map.of_pairs<Text, Edit>([("run", placed("09:00", "09:30", ["crew=ana"]))])
+  expect read_reply("move run 09:00 09:30\npropose") == :propose(Proposal { edits })
+}
+
+test "a reply that's cut short anywhere is refused" {
+  whole = each("approve", "move run 11:30 12:00\ndrop lab\npropose")
+  for size in 0..whole.size { expect read_reply(whole[..size]) fails BadLine { .. } }
+}
+
+test "one bad line spoils the whole reply" {
+  (line, message) = each(
+    ("shift run 11:00", Problem.unknown_line.message),
+    ("move run", Problem.unknown_line.message),
+    ("approve not", Problem.unknown_line.message),
+    ("move swim 11:00", Problem.unknown_name.message),
+    ("drop swim", Problem.unknown_name.message),
+    ("add #swim 11:00 12:00", Problem.comment_as_name.message),
+    ("move lab 11:00", Problem.edited_twice.message),
+    ("approve", Problem.approved_edits.message),
+    ("add run 11:00 12:00", plans.Problem.name_taken.message),
+    ("move run 23:01", plans.Problem.past_midnight.message),
+    ("move run noon", plans.Problem.bad_time.message),
+    ("move run 11:00 11:00", plans.Problem.ends_too_soon.message),
+  )
+  expect read_reply("drop lab\n{line}\npropose") fails BadLine {
+    number: 2,
+    message: "{message}: {line}",
+  }
+}
+
+test "a reply has one verdict, which comes last" {
+  expect read_reply("") fails BadLine { number: 1, message: Problem.no_verdict.message }
+  expect read_reply("propose") fails BadLine {
+    number: 1,
+    message: "a proposal needs an edit: propose",
+  }
+
+  expect read_reply("approve\ndrop lab") fails BadLine {
+    number: 2,
+    message: "nothing can follow approve or propose: drop lab",
+  }
+}
