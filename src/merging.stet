@@ -1,0 +1,129 @@
+// Decides which of one round's proposals are applied, and applies them. A fixer is known here by
+// its rank, which is its position in the order of precedence.
+import ./plans { Plan }
+import ./replies { Proposal, Reply }
+
+// Why a proposal is left out.
+pub type Obstacle = pinned(activity: Text) | outranked(winner: Size, activity: Text)
+
+pub type Ruling = approved | applied(Proposal) | left_out(Proposal, Obstacle)
+
+pub data Merged { plan: Plan, rulings: List<Ruling> }
+
+pub spec fn keeps_pins(before: Plan, after: Plan) -> Bool {
+  every name, activity in before {
+    if activity.is_pinned { after.get(name) == activity }
+  }
+}
+
+spec fn disturbs_pin(proposal: Proposal, plan: Plan, name: Text) -> Bool {
+  plan.get(name) is some(activity)
+    and activity.is_pinned
+    and proposal.edits.get(name) is some(change)
+    and change != :place(activity)
+}
+
+spec fn disagree_on(ours: Proposal, theirs: Proposal, name: Text) -> Bool {
+  ours.edits.has(name) and theirs.edits.has(name) and ours.edits.get(name) != theirs.edits.get(name)
+}
+
+// Whether `ruling` is the right one for `reply`, after the rulings of higher precedence.
+spec fn is_fair(ruling: Ruling, reply: Reply, plan: Plan, earlier: [Ruling]) -> Bool {
+  match ruling {
+    :approved => reply is :approve
+    :applied(ours) => reply == :propose(ours) and every name, _ in ours.edits {
+      not disturbs_pin(ours, plan, name) and every other in earlier {
+        not (other is :applied(theirs) and disagree_on(ours, theirs, name))
+      }
+    }
+    :left_out(ours, :pinned(name)) => reply == :propose(ours) and disturbs_pin(ours, plan, name)
+    :left_out(ours, :outranked(winner, name)) => reply == :propose(ours)
+      and earlier.get(winner) is some(:applied(theirs))
+      and disagree_on(ours, theirs, name)
+  }
+}
+
+spec fn is_carried_out(proposal: Proposal, plan: Plan) -> Bool {
+  every name, change in proposal.edits {
+    match change {
+      :place(activity) => plan.get(name) == activity
+      :drop => not plan.has(name)
+    }
+  }
+}
+
+spec fn is_edited(rulings: [Ruling], name: Text) -> Bool {
+  any ruling in rulings { ruling is :applied(proposal) and proposal.edits.has(name) }
+}
+
+fn rule_on(reply: Reply, plan: Plan, earlier: [Ruling]) -> Ruling {
+  claim is_fair(result, reply, plan, earlier)
+
+  :propose(proposal) = reply else return :approved
+  for name, change in proposal.edits {
+    if plan.get(name) is some(activity) and activity.is_pinned and change.wanted() != activity {
+      return :left_out(proposal, :pinned(name))
+    }
+  }
+
+  for rank, ruling in earlier {
+    :applied(winner) = ruling else continue
+    for name, change in proposal.edits {
+      if winner.edits.get(name) is some(other) and other != change {
+        return :left_out(proposal, :outranked(rank, name))
+      }
+    }
+  }
+
+  :applied(proposal)
+}
+
+fn apply(edit plan: Plan, proposal: Proposal) {
+  claim is_carried_out(proposal, plan)
+  claim every name: Text {
+    proposal.edits.has(name) or plan.get(name) == (old plan).get(name)
+  }
+
+  for name, change in proposal.edits {
+    match change {
+      :place(activity) => plan[name] = activity
+      :drop => _ = plan.swap_remove(name)
+    }
+  }
+}
+
+// `answers` are the replies to `plan`, in order of precedence.
+pub fn merge(plan: Plan, answers: [Reply]) -> Merged {
+  // Each proposal is applied unless a pin or an applied proposal of higher precedence is in its
+  // way.
+  claim result.rulings.size == answers.size
+  claim every rank in 0..answers.size {
+    is_fair(result.rulings[rank], answers[rank], plan, result.rulings[..rank])
+  }
+
+  // All of an applied proposal is in the new plan, and nothing else changes.
+  claim every ruling in result.rulings {
+    if ruling is :applied(proposal) { is_carried_out(proposal, result.plan) }
+  }
+
+  claim every name: Text {
+    is_edited(result.rulings, name) or result.plan.get(name) == plan.get(name)
+  }
+
+  claim keeps_pins(plan, result.plan)
+
+  var next = plan, rulings = List<Ruling>()
+  for reply in answers {
+    invariant every earlier in rulings {
+      if earlier is :applied(proposal) { is_carried_out(proposal, next) }
+    }
+
+    invariant every name: Text { is_edited(rulings, name) or next.get(name) == plan.get(name) }
+
+    ruling = rule_on(reply, plan, rulings)
+    if ruling is :applied(proposal) { apply(edit next, proposal) }
+    rulings.push(ruling)
+  }
+
+  Merged { plan: next, rulings }
+}

@@ -1,0 +1,51 @@
+import ./plans
+import ./replies
+
+const call = "call 08:00 08:15 pinned\n"
+const day = "{call}run 09:00 10:00 movable\nlab 13:00 15:00 movable\n"
+
+// Returns the day after these replies, and what stood in the way of each.
+fn merge_texts(texts: [Str]) -> (Text, List<Obstacle?>) {
+  plan = plans.parse(day)
+  merged = merge(plan, texts.map(text => replies.parse(plan, text)))
+  (plans.format(merged.plan), merged.rulings.map(obstacle_of))
+}
+
+fn obstacle_of(ruling: Ruling) -> Obstacle? {
+  if ruling is :left_out(_, obstacle) { obstacle } else { none }
+}
+
+test "proposals about different activities are all applied, even if the activities then overlap" {
+  expect merge_texts(["move run 11:00\npropose", "approve", "move lab 11:30\npropose"])
+    == ("{call}run 11:00 12:00 movable\nlab 11:30 13:30 movable\n", [none, none, none])
+}
+
+test "the loser of a conflict is left out whole" {
+  rival = each("move run 12:00", "move run 11:00 11:30", "drop run")
+  expect merge_texts(["move run 11:00\npropose", "drop lab\n{rival}\npropose"])
+    == (day.replace("09:00 10:00", "11:00 12:00"), [none, :outranked(0, "run")])
+}
+
+test "two fixers that want the same edit don't conflict" {
+  expect merge_texts(["drop run\npropose", "drop run\ndrop lab\npropose"]) == (call, [none, none])
+}
+
+test "two different additions of one name conflict" {
+  expect merge_texts(["add bike 16:00 17:00\npropose", "add bike 16:00 17:00 crew=ben\npropose"])
+    == ("{day}bike 16:00 17:00 movable\n", [none, :outranked(0, "bike")])
+}
+
+test "a proposal that would move, shorten or drop a pinned activity is left out whole" {
+  change = each("move call 08:01", "move call 08:00 08:10", "drop call")
+  expect merge_texts(["drop lab\n{change}\npropose"]) == (day, [:pinned("call")])
+}
+
+test "a proposal that's left out stands in nobody's way" {
+  texts = ["drop run\npropose", "move run 11:00\nmove lab 16:00\npropose", "drop lab\npropose"]
+  expect merge_texts(texts) == (call, [none, :outranked(0, "run"), none])
+}
+
+test "moving an activity to where it is holds it there, and is allowed for a pinned one" {
+  expect merge_texts(["move call 08:00\nmove run 09:00\npropose", "move run 11:00\npropose"])
+    == (day, [none, :outranked(0, "run")])
+}
