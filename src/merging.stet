@@ -78,7 +78,7 @@ fn rule_on(reply: Reply, plan: Plan, earlier: [Ruling]) -> Ruling {
   :applied(proposal)
 }
 
-fn apply(edit plan: Plan, proposal: Proposal) {
+pub fn apply(edit plan: Plan, proposal: Proposal) {
   claim is_carried_out(proposal, plan)
   claim every name: Text {
     proposal.edits.has(name) or plan.get(name) == (old plan).get(name)

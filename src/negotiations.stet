@@ -30,7 +30,7 @@ pub fn Negotiation.hear(edit self, answers: [Reply]) -> Ending? {
   merged = merging.merge(@plan, answers)
   @seen[plans.format(@plan)] = @rounds.size
   @rounds.push(merged.rulings)
-  if answers.all(answer => answer is :approve) { return :accepted(@plan) }
+  if answers.all(answer => answer is :approve) { return :accepted(copy @plan) }
 
   @plan = merged.plan
   index = try @seen.get(plans.format(@plan))

@@ -50,6 +50,10 @@ pub fn parse_slot(start_word: Str, end_word: Str) -> Slot {
   Slot { start, end }
 }
 
+pub Slot is Shown {
+  fn text(self) -> Text { "{format_time(@start)}-{format_time(@end)}" }
+}
+
 pub fn Slot.moved_to(self, start: Minute) -> Slot {
   end = Minute.of(start + @end - @start) else fail Problem.past_midnight
   Slot { start, end }

@@ -1,0 +1,107 @@
+// Tells the planner what a cycle was about. What a fixer does again and again is told once, so a
+// long cycle still has a short account.
+import ./merging { Obstacle }
+import ./negotiations { Cycle }
+import ./plans { Activity }
+import ./replies { Proposal }
+
+// What one fixer did to one activity in the cycle: its first change, and how many it made in all.
+data Part { first_change: Text, changes: Int = 0 }
+
+// The part of each fixer that changed an activity, by the fixer's name.
+type Fight = Map<Text, Part>
+
+fn describe_change(before: Activity?, after: Activity?) -> Text {
+  placed = after else return "drops it"
+  found = before else return "adds it at {placed.slot}"
+  "moves it from {found.slot} to {placed.slot}"
+}
+
+fn reason_in_parentheses(proposal: Proposal) -> Text {
+  if proposal.reason.is_empty() { "" } else { " ({proposal.reason})" }
+}
+
+// Replays the cycle. It ends with the plan that it began with, so every change in it gets undone.
+fn find_fights(cycle: Cycle, fixers: [Text]) -> Map<Text, Fight> {
+  var fights = Map<Text, Fight>(), plan = copy cycle.plan
+  for index, round in cycle.rounds {
+    // Two fixers may make the same change, so each is compared with the plan that it was given.
+    given = copy plan
+    for rank, ruling in round {
+      :applied(proposal) = ruling else continue
+      merging.apply(edit plan, proposal)
+      for name, _ in proposal.edits {
+        if plan.get(name) == given.get(name) { continue }
+        change = describe_change(given.get(name), plan.get(name)) + reason_in_parentheses(proposal)
+        first_change = "round {cycle.first_round + index}: {fixers[rank]} {change}"
+        edit fight = fights.get_or_insert(name, Map())
+        fight.get_or_insert(fixers[rank], Part { first_change }).changes += 1
+      }
+    }
+  }
+
+  fights
+}
+
+fn headline(activity: Str, fighters: [Text]) -> Text {
+  if fighters is [only] { return "{only} keeps undoing its own changes to {activity}:" }
+  last = fighters.size - 1
+  names = "{fighters[..last].join(", ")} and {fighters[last]}"
+  "{names} keep undoing each other's changes to {activity}:"
+}
+
+fn describe_part(part: Part) -> Text {
+  if part.changes == 1 { return part.first_change }
+  "{part.first_change}, and changes it {(part.changes - 1).with_noun("more time", "more times")}"
+}
+
+fn describe_obstacle(obstacle: Obstacle, fixers: [Text]) -> Text {
+  match obstacle {
+    :pinned(activity) => "{activity} is pinned"
+    :outranked(winner, activity) => "{fixers[winner]} has precedence on {activity}"
+  }
+}
+
+// Has a line for each obstacle that a fixer met, and for each fixer that only asked for what the
+// plan already had.
+fn describe_objections(cycle: Cycle, fixers: [Text], fights: Map<Text, Fight>) -> List<Text> {
+  fighters = Set.of(fights.values().flat_map(fight => fight.keys()))
+  var lines = List<Text>(), described = Set<(Size, Text)>()
+  for round in cycle.rounds {
+    for rank, ruling in round {
+      (reason, setback) = match ruling {
+        :left_out(proposal, obstacle) =>
+          (reason_in_parentheses(proposal), describe_obstacle(obstacle, fixers))
+        :applied(proposal) if not fighters.has(fixers[rank]) =>
+          (reason_in_parentheses(proposal), "its proposal changes nothing")
+        :applied(_) | :approved => continue
+      }
+
+      if described.add((rank, setback)) {
+        lines.push("{fixers[rank]} objects{reason}, but {setback}")
+      }
+    }
+  }
+
+  lines
+}
+
+fn summary(cycle: Cycle) -> Text {
+  first = cycle.first_round
+  last = first + cycle.rounds.size - 1
+  if last == first { return "round {last} left the plan as it was" }
+  "round {last} brought back the plan that round {first} began with"
+}
+
+// `fixers` are the fixers' names, in order of precedence.
+pub fn describe_cycle(cycle: Cycle, fixers: [Text]) -> Text {
+  var lines: List<Text> = ["no agreement: {summary(cycle)}"]
+  fights = find_fights(cycle, fixers)
+  for activity, fight in fights {
+    lines.push(headline(activity, fight.keys()))
+    for _, part in fight { lines.push("  {describe_part(part)}") }
+  }
+
+  lines.append(describe_objections(cycle, fixers, fights))
+  lines.join("\n")
+}

@@ -1,0 +1,72 @@
+import ./negotiations { Negotiation }
+import ./replies
+
+const day = "call 08:00 08:15 pinned\nrun 09:00 10:00 movable\nlab 13:00 15:00 movable\n"
+
+// Plays the replies of power, exercise and comms, as far as each round lists them.
+fn account_of(rounds: [[Str]]) -> Text {
+  var negotiation = Negotiation(plans.parse(day))
+  for texts in rounds {
+    answers = texts.map(text => replies.parse(negotiation.plan, text))
+    if negotiation.hear(answers) is some(:deadlocked(cycle)) {
+      return describe_cycle(cycle, ["power", "exercise", "comms"])
+    }
+  }
+
+  panic("these rounds don't form a cycle")
+}
+
+test "a fight is told without what was settled before it" {
+  expect account_of([
+    ["approve", "approve", "move lab 16:00\npropose"],
+    ["move run 11:00\nmove lab 16:00\npropose in shadow", "approve", "approve"],
+    ["approve", "move run 09:00\npropose too near lunch", "approve"],
+  ]) == """
+    no agreement: round 3 brought back the plan that round 2 began with
+    power and exercise keep undoing each other's changes to run:
+      round 2: power moves it from 09:00-10:00 to 11:00-12:00 (in shadow)
+      round 3: exercise moves it from 11:00-12:00 to 09:00-10:00 (too near lunch)
+    """
+}
+
+test "fixers that make the same change are both named" {
+  expect account_of([
+    ["approve", "add bike 16:00 17:00\npropose", "approve"],
+    ["drop bike\npropose", "approve", "drop bike\npropose"],
+  ]) == """
+    no agreement: round 2 brought back the plan that round 1 began with
+    exercise, power and comms keep undoing each other's changes to bike:
+      round 1: exercise adds it at 16:00-17:00
+      round 2: power drops it
+      round 2: comms drops it
+    """
+}
+
+test "a fixer that can't make up its mind gets one line, and so does one that it outranks" {
+  expect account_of([
+    ["move run 10:00\npropose", "drop run\npropose"],
+    ["move run 11:00\npropose", "drop run\npropose"],
+    ["move run 09:00\npropose", "drop run\npropose"],
+  ]) == """
+    no agreement: round 3 brought back the plan that round 1 began with
+    power keeps undoing its own changes to run:
+      round 1: power moves it from 09:00-10:00 to 10:00-11:00, and changes it 2 more times
+    exercise objects, but power has precedence on run
+    """
+}
+
+test "a standstill names each fixer that objects" {
+  expect account_of([["move run 09:00\npropose", "approve", "drop call\npropose no signal"]]) == """
+    no agreement: round 1 left the plan as it was
+    power objects, but its proposal changes nothing
+    comms objects (no signal), but call is pinned
+    """
+}
+
+test "a fight doesn't hide that one of its fixers is also up against a pin" {
+  account = account_of([
+    ["move run 11:00\npropose", "approve"],
+    ["move call 07:00\npropose", "move run 09:00\npropose"],
+  ])
+  expect account.lines().last() == "power objects, but call is pinned"
+}
