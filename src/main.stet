@@ -1,20 +1,27 @@
-// mediate [PLAN]
+// mediate FIXERS [PLAN]
 //
-// Reads a day plan, and prints it as the fixers will see it.
+// Circulates a day plan among the fixers. Only an accepted plan goes to standard output.
 import cli
 import io
-import ./plans
+import ./accounts
+import ./fixers { Fixer }
+import ./merging
+import ./negotiations { Negotiation }
+import ./plans { Plan }
 
-// Checks a day plan.
+// Circulates a day plan among fixing commands, and prints it once all of them approve.
 data Options {
+  fixers: cli.File,       // a line of NAME: COMMAND for each fixer, highest precedence first
   plan: cli.FileOrDash?,  // the day plan (default: standard input)
 }
 
-Options is cli.Cli { plan as "PLAN" }
+Options is cli.Cli { fixers as "FIXERS", plan as "PLAN" }
 
-table Exit    | code: u8 {
-  bad_input   | 2
-  output_lost | 5
+table Exit     | code: u8 {
+  deadlocked   | 1
+  bad_input    | 2
+  broken_fixer | 3
+  output_lost  | 5
 }
 
 // Why a run ends without printing a plan.
@@ -33,9 +40,47 @@ fn read_input<T: Owned>(file: Path?, name: Str, parse: fn(Str) -> T fails plans.
   }
 }
 
+// Returns the accepted plan.
+fn circulate(roster: [Fixer], first_plan: Plan) -> Plan {
+  // Every fixer approved this exact version.
+  claim if succeeds {
+    last fixers.ask_all(asked, plan) returned answers
+      and asked == roster
+      and identical(plan, result)
+      and answers.size == roster.size
+      and every answer in answers { answer is :approve }
+  }
+
+  // No plan has a pinned activity out of place, not even one that only the fixers see.
+  claim before fixers.ask_all(_, plan) { merging.keeps_pins(first_plan, plan) }
+  claim if succeeds { merging.keeps_pins(first_plan, result) }
+
+  names = roster.map(fixer => fixer.name)
+  var negotiation = Negotiation(first_plan)
+  loop {
+    invariant merging.keeps_pins(first_plan, negotiation.plan)
+
+    answers = fixers.ask_all(roster, negotiation.plan) catch e {
+      round = negotiation.rounds.size + 1
+      fail Failure { exit: :broken_fixer, message: "round {round}: {e.complaints.join("; ")}" }
+    }
+
+    match negotiation.hear(answers) {
+      none => {}
+      some(:accepted(plan)) => return plan
+      some(:deadlocked(cycle)) => fail Failure {
+        exit: :deadlocked,
+        message: accounts.describe_cycle(cycle, names),
+      }
+    }
+  }
+}
+
 fn run(options: Options) {
+  roster = read_input(options.fixers.path(), options.fixers.text(), fixers.parse)
   plan = read_input(options.plan?.path(), options.plan?.text() else "-", plans.parse)
-  io.write_stdout(plans.format(plan)) catch e {
+  accepted = circulate(roster, plan)
+  io.write_stdout(plans.format(accepted)) catch e {
     fail Failure { exit: :output_lost, message: "the plan wasn't written in full: {e}" }
   }
 }

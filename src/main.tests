@@ -1,10 +1,34 @@
 // These tests run the real main on a simulated machine.
-import server/scenarios { CommandResult, run_command }
+import tasks
+import server/scenarios { CommandResult, run_command, write_file }
 
 const day = "call 08:00 08:15 pinned\nrun 09:00 10:00 movable crew=ana\nlab 13:00 15:00 movable\n"
 
-fn with_tool(scene: fn()) {
-  scenarios.run(main, autostart: false, files: [("day", day)], scene)
+// Stands in for /bin/sh. A command is `SECONDS | TEXT > REPLY | TEXT > REPLY …`. After that many
+// seconds it gives the first reply whose text is in the plan, with a line for each `;`, or
+// approves.
+fn fake_shell(_program: Str) -> u8 {
+  command = Env.args().last() else panic("the shell is given a command")
+  parts = command.split_text(" | ").list()
+  plan = (io.read_stdin() catch _ { return 1 }).utf8_lossy()
+  seconds = parts[0].to_int() else {
+    io.print_error("no such command")
+    return 127
+  }
+
+  _ = tasks.sleep(seconds * 1s)
+  rule = parts[1..].first_where(part => plan.contains(part.cut_text(" > ").0))
+  Console.print((rule?.cut_text(" > ").1 else "approve").replace(";", "\n"))
+  0
+}
+
+fn with_fixers(lines: [Str], scene: fn()) {
+  roster = lines.join("\n")
+  scenarios.run(main, autostart: false, other_programs: fake_shell, () => {
+    write_file("day", day)
+    write_file("fixers", roster)
+    scene()
+  })
 }
 
 fn refusal(exit_code: Int, message: Str) -> CommandResult {
@@ -12,18 +36,51 @@ fn refusal(exit_code: Int, message: Str) -> CommandResult {
 }
 
 test "the plan comes from a file or from standard input" with scenarios {
-  with_tool(() => {
-    expect run_command("day") == CommandResult { stdout: day }
-    expect run_command("", input: day) == CommandResult { stdout: day }
-    expect run_command("-", input: "\u{feff}{day}") == CommandResult { stdout: day }
+  with_fixers(["power: 1"], () => {
+    expect run_command("fixers day") == CommandResult { stdout: day }
+    expect run_command("fixers", input: day) == CommandResult { stdout: day }
+    expect run_command("fixers -", input: "\u{feff}{day}") == CommandResult { stdout: day }
   })
 }
 
-test "a plan that can't be read is refused" with scenarios {
-  with_tool(() => {
-    expect run_command("night") == refusal(2, "night: no such file or folder")
-    expect run_command("", input: [0xff]) == refusal(2, "-: it isn't UTF-8")
-    expect run_command("", input: "run 10:00 09:00 movable")
+test "input that can't be read is refused" with scenarios {
+  with_fixers(["power: 1"], () => {
+    expect run_command("fixers night") == refusal(2, "night: no such file or folder")
+    expect run_command("fixers", input: [0xff]) == refusal(2, "-: it isn't UTF-8")
+    expect run_command("fixers", input: "run 10:00 09:00 movable")
       == refusal(2, "-: line 1: an activity has to end after it starts")
+    expect run_command("day fixers") == refusal(2, "day: line 1: expected NAME: COMMAND")
+  })
+}
+
+const power = "power: 2 | run 09:00 > move run 11:00; propose in shadow"
+const comms = "comms: 1 | lab 16:00 > approve | run 11:00 > move lab 16:00; propose"
+const exercise = "exercise: 3 | run 11:00 > move run 09:00; propose too near lunch"
+
+const agreed =
+  "call 08:00 08:15 pinned\nrun 11:00 12:00 movable crew=ana\nlab 16:00 18:00 movable\n"
+
+test "a fixer that approved an earlier version still gets its say" with scenarios {
+  with_fixers([power, comms], () => {
+    expect run_command("fixers day") == CommandResult { stdout: agreed }
+  })
+}
+
+test "a fight gives an account and no plan" with scenarios {
+  account = """
+    no agreement: round 4 brought back the plan that round 3 began with
+    power and exercise keep undoing each other's changes to run:
+      round 3: power moves it from 09:00-10:00 to 11:00-12:00 (in shadow)
+      round 4: exercise moves it from 11:00-12:00 to 09:00-10:00 (too near lunch)
+    """
+  with_fixers([comms, power, exercise], () => {
+    expect run_command("fixers day") == refusal(1, account)
+  })
+}
+
+test "a broken fixer stops the run, and its diagnostics are passed on" with scenarios {
+  stderr = "[comms] no such command\nmediate: round 1: comms exited with code 127\n"
+  with_fixers(["power: 1", "comms: missing"], () => {
+    expect run_command("fixers day") == CommandResult { exit_code: 3, stderr }
   })
 }

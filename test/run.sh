@@ -1,30 +1,41 @@
 #!/bin/sh
-# Tests the output and exit codes of the built program, $PROGRAM. It runs in an empty folder.
+# Tests how the built program treats real processes and pipes.
 set -eu
+. "$(dirname "$0")/helpers.sh"
 
-# Runs a command, saves what it prints in the files out and err, and checks its exit code.
-expect_exit() {
-  expected_code=$1
-  shift
-  code=0
-  "$@" > out 2> err || code=$?
-  if [ "$code" != "$expected_code" ]; then
-    echo "$*: expected exit code $expected_code, but got $code: $(cat err)"
-    exit 1
-  fi
+echo 'run 09:00 10:00 movable' > day
+
+expect_broken() {
+  echo "power: $1" > fixers
+  expect_exit 3 "$PROGRAM" fixers day
+  expect_text out ''
+  expect_text err "mediate: round 1: power $2"
 }
 
-expect_text() {
-  grep -qF -- "$2" "$1" || { echo "expected '$2' in $1, but got: $(cat "$1")"; exit 1; }
+expect_gone() {
+  [ ! -e "/proc/$(cat "$1")" ] || { echo "the process in $1 is still there"; exit 1; }
 }
 
-echo 'run 09:00 10:00 movable' > in
-echo 'run 09:00 10:00 movable' > expected
-expect_exit 0 "$PROGRAM" in
-diff expected out
+# Each end of a named pipe waits for the other, so these two only finish if they run at once.
+mkfifo meeting
+cat > fixers <<'END'
+power: cat > meeting; echo approve
+comms: cmp -s - meeting && echo approve
+END
+expect_exit 0 timeout 60 "$PROGRAM" fixers day
+cmp day out
 
-expect_exit 2 "$PROGRAM" missing
-expect_text err 'no such file or folder'
+expect_broken 'echo approve; exit 1' 'exited with code 1'
+expect_broken 'echo approve; kill -KILL $$' 'was killed by signal 9'
+expect_broken 'echo drop run' 'gave a bad reply: line 2: the reply ended without approve or propose'
 
-expect_exit 0 "$PROGRAM" --help
-expect_text out usage
+# A process that a fixer leaves behind is killed, even in a session of its own.
+echo 'power: setsid sleep 60 & echo $! > stray; echo approve' > fixers
+expect_exit 3 "$PROGRAM" fixers day
+grep -v '^Exec: ' err > ours  # The runtime reports the kill too, in its own words.
+expect_text ours 'mediate: round 1: power left a process running, so its reply may be incomplete'
+expect_gone stray
+
+# A plan that can't be written isn't reported as accepted.
+echo 'power: echo approve' > fixers
+expect_exit 5 sh -c '"$PROGRAM" fixers day > /dev/full'
