@@ -44,11 +44,11 @@ fn parse_fixer(line: Str) -> Fixer? {
   Fixer { name: label.trim(), command: command.trim() }
 }
 
-fn Fixer.run(self, plan_text: Str) -> exec.RunResult {
+fn Fixer.run(self, plan_text: Str, timeout: Duration) -> exec.RunResult {
   // In a tree, nothing that the fixer started can outlive its turn and disturb a later round.
   options = exec.Start { group: :tree(grace), input_permit: exec.any_input() }
   command = exec.any_program("/bin/sh", ["-c", "--", @command])
-  exec.run(command, options, input: plan_text.bytes) catch e { e.result }
+  exec.run(command, options, timeout, input: plan_text.bytes) catch e { e.result }
 }
 
 data NoReply { why: Text }
@@ -77,13 +77,13 @@ fn read_reply(plan: Plan, outcome: exec.RunResult) -> Reply {
 }
 
 // Runs all the fixers at once, and returns their replies in order of precedence.
-pub fn ask_all(roster: [Fixer], plan: Plan) -> List<Reply> {
+pub fn ask_all(roster: [Fixer], plan: Plan, timeout: Duration = forever) -> List<Reply> {
   claim if succeeds { result.size == roster.size }
 
   // Nothing is looked at until every fixer has ended, not even a failure or a diagnostic. That's
   // what keeps the order of arrival out of all that this program prints.
   plan_text = plans.format(plan)
-  outcomes = tasks.map(roster, fixer => fixer.run(plan_text))
+  outcomes = tasks.map(roster, fixer => fixer.run(plan_text, timeout))
 
   var answers = List<Reply>(), complaints = List<Text>()
   for rank, outcome in outcomes {

@@ -1,8 +1,9 @@
-// mediate FIXERS [PLAN]
+// mediate [--timeout DURATION] [--max-rounds N] FIXERS [PLAN]
 //
 // Circulates a day plan among the fixers. Only an accepted plan goes to standard output.
 import cli
 import io
+import sockets
 import ./accounts
 import ./fixers { Fixer }
 import ./merging
@@ -11,17 +12,25 @@ import ./plans { Plan }
 
 // Circulates a day plan among fixing commands, and prints it once all of them approve.
 data Options {
-  fixers: cli.File,       // a line of NAME: COMMAND for each fixer, highest precedence first
-  plan: cli.FileOrDash?,  // the day plan (default: standard input)
+  fixers: cli.File,         // a line of NAME: COMMAND for each fixer, highest precedence first
+  plan: cli.FileOrDash?,    // the day plan (default: standard input)
+  timeout: Timeout?,        // how long a fixer may take over one reply, such as 30s
+  max_rounds: RoundCount?,  // give up after this many rounds
 }
 
-Options is cli.Cli { fixers as "FIXERS", plan as "PLAN" }
+Options is cli.Cli {
+  fixers as "FIXERS", plan as "PLAN", timeout as "--timeout DURATION"
+}
 
-table Exit     | code: u8 {
-  deadlocked   | 1
-  bad_input    | 2
-  broken_fixer | 3
-  output_lost  | 5
+type Timeout = Duration where it > 0s, "must be more than 0s"
+type RoundCount = Int where it >= 1
+
+table Exit      | code: u8 {
+  deadlocked    | 1
+  bad_input     | 2
+  broken_fixer  | 3
+  out_of_rounds | 4
+  output_lost   | 5
 }
 
 // Why a run ends without printing a plan.
@@ -41,10 +50,10 @@ fn read_input<T: Owned>(file: Path?, name: Str, parse: fn(Str) -> T fails plans.
 }
 
 // Returns the accepted plan.
-fn circulate(roster: [Fixer], first_plan: Plan) -> Plan {
+fn circulate(roster: [Fixer], first_plan: Plan, options: Options) -> Plan {
   // Every fixer approved this exact version.
   claim if succeeds {
-    last fixers.ask_all(asked, plan) returned answers
+    last fixers.ask_all(asked, plan, _) returned answers
       and asked == roster
       and identical(plan, result)
       and answers.size == roster.size
@@ -52,7 +61,7 @@ fn circulate(roster: [Fixer], first_plan: Plan) -> Plan {
   }
 
   // No plan has a pinned activity out of place, not even one that only the fixers see.
-  claim before fixers.ask_all(_, plan) { merging.keeps_pins(first_plan, plan) }
+  claim before fixers.ask_all(_, plan, _) { merging.keeps_pins(first_plan, plan) }
   claim if succeeds { merging.keeps_pins(first_plan, result) }
 
   names = roster.map(fixer => fixer.name)
@@ -60,8 +69,8 @@ fn circulate(roster: [Fixer], first_plan: Plan) -> Plan {
   loop {
     invariant merging.keeps_pins(first_plan, negotiation.plan)
 
-    answers = fixers.ask_all(roster, negotiation.plan) catch e {
-      round = negotiation.rounds.size + 1
+    round = negotiation.rounds.size + 1
+    answers = fixers.ask_all(roster, negotiation.plan, options.timeout else forever) catch e {
       fail Failure { exit: :broken_fixer, message: "round {round}: {e.complaints.join("; ")}" }
     }
 
@@ -73,13 +82,24 @@ fn circulate(roster: [Fixer], first_plan: Plan) -> Plan {
         message: accounts.describe_cycle(cycle, names),
       }
     }
+
+    if round == options.max_rounds {
+      message = "gave up after round {round}, with no agreement and no plan repeated"
+      fail Failure { exit: :out_of_rounds, message }
+    }
   }
 }
 
 fn run(options: Options) {
   roster = read_input(options.fixers.path(), options.fixers.text(), fixers.parse)
   plan = read_input(options.plan?.path(), options.plan?.text() else "-", plans.parse)
-  accepted = circulate(roster, plan)
+
+  // A signal cancels the round, which gives its fixers a chance to clean up.
+  (accepted, received) = sockets.until_signal([:int, :term, :hup], fixers.grace * 5, () => {
+    circulate(roster, plan, options)
+  })
+
+  if received is some(signal) { Signals.exit_with_signal(signal) }
   io.write_stdout(plans.format(accepted)) catch e {
     fail Failure { exit: :output_lost, message: "the plan wasn't written in full: {e}" }
   }

@@ -84,3 +84,26 @@ test "a broken fixer stops the run, and its diagnostics are passed on" with scen
     expect run_command("fixers day") == CommandResult { exit_code: 3, stderr }
   })
 }
+
+test "a fixer has all the time it needs, unless there's a timeout" with scenarios {
+  with_fixers(["power: 1", "comms: 40"], () => {
+    expect run_command("fixers day") == CommandResult { stdout: day }
+    expect run_command("--timeout 30s fixers day") == refusal(3, "round 1: comms ran out of time")
+    expect run_command("--timeout 0s fixers day").exit_code == 2
+  })
+}
+
+test "the timeout starts again in each round" with scenarios {
+  with_fixers([power, comms], () => {
+    expect run_command("--timeout 3s fixers day") == CommandResult { stdout: agreed }
+  })
+}
+
+test "the last round that's allowed can still accept the plan" with scenarios {
+  with_fixers([power, comms], () => {
+    expect run_command("--max-rounds 3 fixers day") == CommandResult { stdout: agreed }
+    expect run_command("--max-rounds 2 fixers day")
+      == refusal(4, "gave up after round 2, with no agreement and no plan repeated")
+    expect run_command("--max-rounds 0 fixers day").exit_code == 2
+  })
+}

@@ -36,6 +36,27 @@ grep -v '^Exec: ' err > ours  # The runtime reports the kill too, in its own wor
 expect_text ours 'mediate: round 1: power left a process running, so its reply may be incomplete'
 expect_gone stray
 
+# A fixer that's out of time is killed with all that it started, even if it ignores SIGTERM.
+echo 'power: trap "" TERM; sleep 60 & echo $! > stubborn; echo approve; wait' > fixers
+expect_exit 3 "$PROGRAM" --timeout 2s fixers day
+expect_text err 'mediate: round 1: power ran out of time'
+expect_gone stubborn
+
+# After a signal the fixers get to clean up, and the program ends by that signal.
+mkfifo ready
+echo 'power: trap "touch tidied; exit" TERM; sleep 60 & echo $! > ready; wait' > fixers
+"$PROGRAM" fixers day > out 2> err &
+coordinator=$!
+cat ready > sleeper
+kill -TERM "$coordinator"
+code=0
+wait "$coordinator" || code=$?
+[ "$code" = 143 ]
+[ -e tidied ]
+expect_text out ''
+expect_text err 'mediate: round 1: power was interrupted'
+expect_gone sleeper
+
 # A plan that can't be written isn't reported as accepted.
 echo 'power: echo approve' > fixers
 expect_exit 5 sh -c '"$PROGRAM" fixers day > /dev/full'
