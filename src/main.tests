@@ -1,6 +1,7 @@
 // These tests run the real main on a simulated machine.
 import tasks
 import server/scenarios { CommandResult, run_command, write_file }
+import ./model { Hours, World }
 
 const day = "call 08:00 08:15 pinned\nrun 09:00 10:00 movable crew=ana\nlab 13:00 15:00 movable\n"
 
@@ -106,4 +107,61 @@ test "the last round that's allowed can still accept the plan" with scenarios {
       == refusal(4, "gave up after round 2, with no agreement and no plan repeated")
     expect run_command("--max-rounds 0 fixers day").exit_code == 2
   })
+}
+
+// Plays the fixer whose rank is the shell's command. How long it takes depends on the plan, so the
+// order of arrival changes from round to round.
+fn play_fixer(world: World, delays: [[u8; 3]; 3]) -> u8 {
+  rank = Env.args().last()?.to_int() else panic("the command is a rank")
+  plan = (io.read_stdin() catch _ { return 1 }).utf8_lossy()
+  var hours: Hours = [0; 3]
+  for activity in 0..3 {
+    for hour in 0..3 {
+      if plan.contains("a{activity} 0{hour}:00") { hours[activity] = hour }
+    }
+  }
+
+  _ = tasks.sleep(Int(delays[rank][hours.sum() % 3]) * 1ms)
+  io.print_error("checked {hours}")
+  moves = model.wishes(world.fixers[rank], hours)
+  for (activity, hour) in moves { Console.print("move a{activity} 0{hour}:00") }
+  Console.print(if moves.is_empty() { "approve" } else { "propose" })
+  0
+}
+
+fn run_in(world: World, delays: [[u8; 3]; 3]) -> CommandResult {
+  var outcome = CommandResult {}
+  scenarios.run(main, autostart: false, other_programs: _ => play_fixer(world, delays), () => {
+    write_file("fixers", "f0: 0\nf1: 1\nf2: 2")
+    outcome = run_command("fixers", input: world.plan_text(world.hours))
+  })
+
+  outcome
+}
+
+// Each fixer that an account lists, with the activity that it's listed under.
+fn fights_in(account: Str) -> Set<(Text, Text)> {
+  var fights = Set<(Text, Text)>(), activity = ""
+  for line in account.lines() {
+    if line.cut_text(" changes to ").1 is some(rest) { activity = rest.trim_suffix(":") }
+    if line.words().list() is ["round", _, fixer, ..] { fights.add((fixer, activity)) }
+  }
+
+  fights
+}
+
+test "a run ends as the model does, and prints the same whatever order the replies arrive in" (
+  world: World,
+  delays: [[u8; 3]; 3],
+) with scenarios {
+  outcome = run_in(world, delays)
+  expect outcome == run_in(world, [[1; 3], [2; 3], [3; 3]])
+  match world.verdict() {
+    :accepted(hours) => expect (outcome.exit_code, outcome.stdout) == (0, world.plan_text(hours))
+    :repeated(round, fights) => {
+      expect outcome.exit_code == 1 and outcome.stdout == ""
+      expect outcome.stderr.contains("no agreement: round {round} ")
+      expect fights_in(outcome.stderr) == fights
+    }
+  }
 }
