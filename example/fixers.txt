@@ -1,0 +1,4 @@
+# Highest precedence first. The commands are run from the project's top folder.
+power:    awk -f example/times.awk -f example/power.awk
+comms:    awk -f example/times.awk -f example/comms.awk
+exercise: awk -f example/times.awk -f example/exercise.awk
