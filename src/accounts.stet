@@ -5,6 +5,9 @@ import ./negotiations { Cycle }
 import ./plans { Activity }
 import ./replies { Proposal }
 
+// If the same fixers fight over more activities than this, the rest are only named.
+const fights_in_detail = 3
+
 // What one fixer did to one activity in the cycle: its first change, and how many it made in all.
 data Part { first_change: Text, changes: Int = 0 }
 
@@ -43,16 +46,36 @@ fn find_fights(cycle: Cycle, fixers: [Text]) -> Map<Text, Fight> {
   fights
 }
 
+fn list_in_words(names: [Text]) -> Text {
+  last = names.size - 1
+  if last == 0 { names[0] } else { "{names[..last].join(", ")} and {names[last]}" }
+}
+
 fn headline(activity: Str, fighters: [Text]) -> Text {
   if fighters is [only] { return "{only} keeps undoing its own changes to {activity}:" }
-  last = fighters.size - 1
-  names = "{fighters[..last].join(", ")} and {fighters[last]}"
-  "{names} keep undoing each other's changes to {activity}:"
+  "{list_in_words(fighters)} keep undoing each other's changes to {activity}:"
 }
 
 fn describe_part(part: Part) -> Text {
   if part.changes == 1 { return part.first_change }
   "{part.first_change}, and changes it {(part.changes - 1).with_noun("more time", "more times")}"
+}
+
+fn describe_fights(fights: Map<Text, Fight>) -> List<Text> {
+  var lines = List<Text>()
+  for _, group in fights.entry_list().group_by(fight => fight.value.keys().sorted()) {
+    for fight in group.first_items(fights_in_detail) {
+      lines.push(headline(fight.key, fight.value.keys()))
+      for _, part in fight.value { lines.push("  {describe_part(part)}") }
+    }
+
+    if group.size > fights_in_detail {
+      others = group[fights_in_detail..].map(fight => fight.key)
+      lines.push("and the same goes for {list_in_words(others)}")
+    }
+  }
+
+  lines
 }
 
 fn describe_obstacle(obstacle: Obstacle, fixers: [Text]) -> Text {
@@ -97,11 +120,7 @@ fn summary(cycle: Cycle) -> Text {
 pub fn describe_cycle(cycle: Cycle, fixers: [Text]) -> Text {
   var lines: List<Text> = ["no agreement: {summary(cycle)}"]
   fights = find_fights(cycle, fixers)
-  for activity, fight in fights {
-    lines.push(headline(activity, fight.keys()))
-    for _, part in fight { lines.push("  {describe_part(part)}") }
-  }
-
+  lines.append(describe_fights(fights))
   lines.append(describe_objections(cycle, fixers, fights))
   lines.join("\n")
 }

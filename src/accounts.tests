@@ -70,3 +70,16 @@ test "a fight doesn't hide that one of its fixers is also up against a pin" {
   ])
   expect account.lines().last() == "power objects, but call is pinned"
 }
+
+test "a fight over many activities gives the details of three, and names the rest" {
+  names = ["a", "b", "c", "d", "e"]
+  additions = names.map(name => "add {name} 16:00 17:00\n").join("") + "propose"
+  drops = names.map(name => "drop {name}\n").join("") + "propose"
+  account = account_of([[additions, "approve"], ["approve", drops]])
+  expect account.lines().last_items(4) == [
+    "power and exercise keep undoing each other's changes to c:",
+    "  round 1: power adds it at 16:00-17:00",
+    "  round 2: exercise drops it",
+    "and the same goes for d and e",
+  ]
+}
