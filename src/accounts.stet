@@ -1,9 +1,9 @@
-// Tells the planner what a cycle was about. What a fixer does again and again is told once, so a
+// Tells the planner why there's no plan. What a fixer does again and again is told once, so a
 // long cycle still has a short account.
 import ./merging { Obstacle }
 import ./negotiations { Cycle }
 import ./plans { Activity }
-import ./replies { Proposal }
+import ./replies { Proposal, Reply }
 
 // If the same fixers fight over more activities than this, the rest are only named.
 const fights_in_detail = 3
@@ -123,4 +123,14 @@ pub fn describe_cycle(cycle: Cycle, fixers: [Text]) -> Text {
   lines.append(describe_fights(fights))
   lines.append(describe_objections(cycle, fixers, fights))
   lines.join("\n")
+}
+
+// `answers` are the replies in the last round, where at least one fixer didn't approve.
+pub fn describe_giving_up(round: Int, answers: [Reply], fixers: [Text]) -> Text {
+  var objectors = List<Text>()
+  for rank, answer in answers {
+    if answer is not :approve { objectors.push(fixers[rank]) }
+  }
+
+  "gave up after round {round}, with {list_in_words(objectors)} still objecting"
 }

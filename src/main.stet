@@ -84,7 +84,7 @@ fn circulate(roster: [Fixer], first_plan: Plan, options: Options) -> Plan {
     }
 
     if round == options.max_rounds {
-      message = "gave up after round {round}, with no agreement and no plan repeated"
+      message = accounts.describe_giving_up(round, answers, names)
       fail Failure { exit: :out_of_rounds, message }
     }
   }

@@ -104,7 +104,7 @@ test "the last round that's allowed can still accept the plan" with scenarios {
   with_fixers([power, comms], () => {
     expect run_command("--max-rounds 3 fixers day") == CommandResult { stdout: agreed }
     expect run_command("--max-rounds 2 fixers day")
-      == refusal(4, "gave up after round 2, with no agreement and no plan repeated")
+      == refusal(4, "gave up after round 2, with comms still objecting")
     expect run_command("--max-rounds 0 fixers day").exit_code == 2
   })
 }
