@@ -91,6 +91,11 @@ fn circulate(roster: [Fixer], first_plan: Plan, options: Options) -> Plan {
 }
 
 fn run(options: Options) {
+  // What's printed is the accepted plan.
+  claim before io.write_stdout(bytes) {
+    last circulate returned agreed and bytes == plans.format(agreed).bytes
+  }
+
   roster = read_input(options.fixers.path(), options.fixers.text(), fixers.parse)
   plan = read_input(options.plan?.path(), options.plan?.text() else "-", plans.parse)
 

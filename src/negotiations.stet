@@ -25,6 +25,7 @@ pub fn Negotiation.new(take plan: Plan) -> Negotiation { Negotiation { plan } }
 pub fn Negotiation.hear(edit self, answers: [Reply]) -> Ending? {
   claim (result is some(:accepted(_))) == every answer in answers { answer is :approve }
   claim if result is some(:accepted(plan)) { identical(plan, old @plan) }
+  claim result is some(:accepted(_)) or identical(@plan, merging.merge(old @plan, answers).plan)
   claim merging.keeps_pins(old @plan, @plan)
 
   merged = merging.merge(@plan, answers)
