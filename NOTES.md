@@ -17,3 +17,21 @@
 5. The order in which replies arrive never changes the outcome.
 6. The run stops as soon as an earlier plan comes around again, and names just the activities and
    the fixers that keep it going around.
+
+## Other rules
+- Plans, lists of fixers and replies are UTF-8. Blank lines and lines that begin with `#` are skipped.
+- Fixers get the plan just as it would be printed: sorted by start and then by name, with single
+  spaces and no comments. Two plans are the same version if that text is the same.
+- Fixers are expected to answer the same plan in the same way, so one repeat ends the run.
+- Names are one word, are case-sensitive and can't be used twice. There has to be at least one fixer.
+- A reply is bad if it moves or drops an unknown activity, adds one that exists, edits one twice or
+  runs one past 24:00. That ends the run, whatever the fixer's precedence.
+- Moving an activity to where it already is holds it there against lower precedence. That's allowed
+  for a pinned activity, and is never an approval.
+- A round waits for every fixer, even after one has failed. What they wrote to standard error is
+  then passed on in order of precedence, with `[NAME]` before each line.
+- A process that a fixer leaves running is killed after a second, and that fixer counts as failed.
+- At a timeout, SIGINT, SIGTERM or SIGHUP, fixers get SIGTERM, and SIGKILL a second later. One that's
+  still being sent the plan is killed at once. After a signal, the program ends by that signal.
+- An account gives each fixer's first change to an activity, and counts the rest. If the same fixers
+  fight over more than three activities, the others are only named.
