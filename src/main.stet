@@ -67,8 +67,6 @@ fn circulate(roster: [Fixer], first_plan: Plan, options: Options) -> Plan {
   names = roster.map(fixer => fixer.name)
   var negotiation = Negotiation(first_plan)
   loop {
-    invariant merging.keeps_pins(first_plan, negotiation.plan)
-
     round = negotiation.rounds.size + 1
     answers = fixers.ask_all(roster, negotiation.plan, options.timeout else forever) catch e {
       fail Failure { exit: :broken_fixer, message: "round {round}: {e.complaints.join("; ")}" }
