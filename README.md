@@ -6,13 +6,16 @@ keep undoing each other's changes.
     stet build -o tmp/mediate
     tmp/mediate example/fixers.txt example/quiet-day.txt
 
-That prints the accepted plan. The example's other day has no plan that suits everyone:
+That prints the accepted plan. On the example's other day, two of the fixers fight:
 
     $ tmp/mediate example/fixers.txt example/early-meal.txt
     mediate: no agreement: round 3 brought back the plan that round 2 began with
     exercise and power keep undoing each other's changes to treadmill:
       round 2: exercise moves it from 11:00-12:00 to 09:30-10:30 (too soon after a meal)
       round 3: power moves it from 09:30-10:30 to 11:00-12:00 (the arrays are parked until 11:00)
+
+A fight shows only that these fixers didn't reach a plan from this one. There may still be a plan
+that suits them all: here they accept the day if it starts with the treadmill at 12:00-13:00.
 
 ## Using it
 

@@ -17,3 +17,12 @@ expect_text err "mediate: no agreement: round 3 brought back the plan that round
 exercise and power keep undoing each other's changes to treadmill:
   round 2: exercise moves it from 11:00-12:00 to 09:30-10:30 (too soon after a meal)
   round 3: power moves it from 09:30-10:30 to 11:00-12:00 (the arrays are parked until 11:00)"
+
+# The fight doesn't mean that there's no plan: neither fixer thought of this one.
+sed '/^treadmill/s/09:30 10:30/12:00 13:00/' example/early-meal.txt > later
+expect_exit 0 "$PROGRAM" example/fixers.txt later
+expect_text out 'briefing 07:30 07:45 pinned crew=all
+brunch 10:30 11:00 pinned crew=all kind=meal
+furnace 11:00 12:30 movable crew=ben power=high
+treadmill 12:00 13:00 movable crew=ana power=high kind=exercise
+school-call 15:10 15:30 movable crew=ben link=video'
