@@ -1,6 +1,7 @@
 // These tests run the real main on a simulated machine.
 import tasks
-import server/scenarios { CommandResult, run_command, write_file }
+import unix { SignalKind }
+import server/scenarios { CommandResult, run_command, start_command, write_file }
 import ./model { Hours, World }
 
 const day = "call 08:00 08:15 pinned\nrun 09:00 10:00 movable crew=ana\nlab 13:00 15:00 movable\n"
@@ -97,6 +98,19 @@ test "a fixer has all the time it needs, unless there's a timeout" with scenario
 test "the timeout starts again in each round" with scenarios {
   with_fixers([power, comms], () => {
     expect run_command("--timeout 3s fixers day") == CommandResult { stdout: agreed }
+  })
+}
+
+test "a signal in any round ends the run without a plan" with scenarios {
+  (signal, round) = (each(SignalKind.int, :term, :hup), each(1, 2, 3))
+  with_fixers([power, comms], () => {
+    // Each round takes two seconds, and comms has replied after the first.
+    process = start_command("fixers day")
+    _ = tasks.sleep(round * 2s - 500ms)
+    process.signal(signal)
+    expect process.wait_for_exit(2s) == 128 + signal.number
+    expect process.stdout() == ""
+    expect process.stderr() == "mediate: round {round}: power was interrupted\n"
   })
 }
 

@@ -16,3 +16,8 @@ expect_exit() {
 expect_text() {
   [ "$(cat "$1")" = "$2" ] || { echo "expected '$2' in $1, but got: $(cat "$1")"; exit 1; }
 }
+
+# Checks that the process whose id is in a file has ended.
+expect_gone() {
+  [ ! -e "/proc/$(cat "$1")" ] || { echo "the process in $1 is still there"; exit 1; }
+}
