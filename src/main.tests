@@ -2,7 +2,7 @@
 import tasks
 import unix { SignalKind }
 import server/scenarios { CommandResult, run_command, start_command, write_file }
-import ./model { Hours, World }
+import ./model { Story, Trouble, World }
 
 const day = "call 08:00 08:15 pinned\nrun 09:00 10:00 movable crew=ana\nlab 13:00 15:00 movable\n"
 
@@ -123,59 +123,82 @@ test "the last round that's allowed can still accept the plan" with scenarios {
   })
 }
 
-// Plays the fixer whose rank is the shell's command. How long it takes depends on the plan, so the
-// order of arrival changes from round to round.
-fn play_fixer(world: World, delays: [[u8; 3]; 3]) -> u8 {
+// How many milliseconds each fixer takes, in turn from round to round.
+type Delays = [[u8; 3]; 3]
+
+// Plays the fixer whose rank is the shell's command. It only knows the model's plans, by their
+// exact text, and says on standard error which one it got.
+fn play_fixer(story: Story, trouble: Trouble, delays: Delays) -> u8 {
   rank = Env.args().last()?.to_int() else panic("the command is a rank")
   plan = (io.read_stdin() catch _ { return 1 }).utf8_lossy()
-  var hours: Hours = [0; 3]
-  for activity in 0..3 {
-    for hour in 0..3 {
-      if plan.contains("a{activity} 0{hour}:00") { hours[activity] = hour }
-    }
+  index = story.rounds.find_where(round => round.plan == plan) else return 2
+  _ = tasks.sleep(Int(delays[rank][index % 3]) * 1ms)
+  io.print_error("got plan {index + 1}")
+  fault = trouble.fault(rank, index + 1)
+  if fault is :says_nothing { return 0 }
+  if fault is :drops_unknown { Console.print("drop a9") }
+  if fault is :garbles {
+    io.write_stdout(['#', 0xff, '\n']) catch _ { return 1 }
   }
 
-  _ = tasks.sleep(Int(delays[rank][hours.sum() % 3]) * 1ms)
-  io.print_error("checked {hours}")
-  moves = model.wishes(world.fixers[rank], hours)
-  for (activity, hour) in moves { Console.print("move a{activity} 0{hour}:00") }
-  Console.print(if moves.is_empty() { "approve" } else { "propose" })
-  0
+  Console.print(story.rounds[index].turns[rank].reply)
+  if fault is :hangs { _ = tasks.sleep(1h) }
+  if fault is :exits { 7 } else { 0 }
 }
 
-fn run_in(world: World, delays: [[u8; 3]; 3]) -> CommandResult {
+fn run_in(story: Story, trouble: Trouble, delays: Delays) -> CommandResult {
+  limit = if trouble.max_rounds is some(rounds) { "--max-rounds {rounds} " } else { "" }
   var outcome = CommandResult {}
-  scenarios.run(main, autostart: false, other_programs: _ => play_fixer(world, delays), () => {
-    write_file("fixers", "f0: 0\nf1: 1\nf2: 2")
-    outcome = run_command("fixers", input: world.plan_text(world.hours))
-  })
+  scenarios.run(
+    main,
+    autostart: false,
+    other_programs: _ => play_fixer(story, trouble, delays),
+    () => {
+      write_file("fixers", "f0: 0\nf1: 1\nf2: 2")
+      outcome = run_command("{limit}--timeout 1s fixers", input: story.rounds[0].plan)
+    },
+  )
 
   outcome
 }
 
-// Each fixer that an account lists, with the activity that it's listed under.
-fn fights_in(account: Str) -> Set<(Text, Text)> {
-  var fights = Set<(Text, Text)>(), activity = ""
-  for line in account.lines() {
-    if line.cut_text(" changes to ").1 is some(rest) { activity = rest.trim_suffix(":") }
-    if line.words().list() is ["round", _, fixer, ..] { fights.add((fixer, activity)) }
+// Splits text into messages. An indented line belongs to the one above it.
+fn messages_in(text: Str) -> List<Text> {
+  text.replace("\n ", "\t").lines().map(message => message.replace("\t", "\n "))
+}
+
+fn check_run(story: Story, trouble: Trouble, delays: Delays) {
+  outcome = run_in(story, trouble, delays)
+  expect outcome == run_in(story, trouble, [[1; 3], [2; 3], [3; 3]])
+
+  verdict = story.verdict(trouble)
+  expect (outcome.exit_code, outcome.stdout) == (verdict.exit_code, verdict.plan)
+
+  var diagnostics = ""
+  for round in 1..=verdict.rounds {
+    for rank in 0..3 { diagnostics.add("[f{rank}] got plan {round}\n") }
   }
 
-  fights
+  expect outcome.stderr.starts_with(diagnostics)
+  expect messages_in(outcome.stderr[diagnostics.size..]).sorted()
+    == verdict.messages.keys().sorted()
 }
 
 test "a run ends as the model does, and prints the same whatever order the replies arrive in" (
   world: World,
-  delays: [[u8; 3]; 3],
+  delays: Delays,
 ) with scenarios {
-  outcome = run_in(world, delays)
-  expect outcome == run_in(world, [[1; 3], [2; 3], [3; 3]])
-  match world.verdict() {
-    :accepted(hours) => expect (outcome.exit_code, outcome.stdout) == (0, world.plan_text(hours))
-    :repeated(round, fights) => {
-      expect outcome.exit_code == 1 and outcome.stdout == ""
-      expect outcome.stderr.contains("no agreement: round {round} ")
-      expect fights_in(outcome.stderr) == fights
-    }
-  }
+  check_run(world.story(), Trouble {}, delays)
+}
+
+test "so does a run in which every fixer is busy" (seed: Int, delays: Delays) with scenarios {
+  check_run(model.busy_world(seed).story(), Trouble {}, delays)
+}
+
+test "so does a run whose fixers break, or that has a limit on rounds" (
+  world: World,
+  trouble: Trouble,
+  delays: Delays,
+) with scenarios {
+  check_run(world.story(), trouble, delays)
 }

@@ -1,64 +1,306 @@
 // A slow, plain model of the spec, on a small world. It shares no code with the program.
+import random { Rng }
 
-// There are three activities, a0 to a2, and each takes one of three hours, so fixers often collide.
+// There are three fixers, f0 to f2, and three activities, a0 to a2. Each activity starts at one of
+// three hours, so fixers often collide.
 pub type Index = Int where 0 <= it <= 2
-pub type Hours = [Index; 3]
 
-// While `activity` is at `hour`, a fixer wants it an hour later, or first if it's last. It may want
-// the next activity at some hour too.
-pub data Habit { activity: Index, hour: Index, next_to: Index? }
+pub data Place { hour: Index, is_long: Bool = false, has_crew: Bool = false }
 
-pub data World { hours: Hours, pinned: Index?, fixers: [List<Habit>; 3] }
+// An activity that isn't in the plan has no place.
+pub type Day = [Place?; 3]
 
-pub type Verdict =
-  | accepted(Hours)
-  | repeated(round: Int, fights: Set<(Text, Text)>)  // Each fixer, with an activity that it moved.
+// If the activity isn't in the plan, any of these adds it.
+pub type Change = delay | move_to(Index) | resize | drop
 
-// Returns pairs of an activity and an hour, or none at all for an approval.
-pub fn wishes(habits: [Habit], hours: Hours) -> List<(Index, Index)> {
-  habit = habits.first_where(habit => hours[habit.activity] == habit.hour) else return []
-  var moves: List<(Index, Index)> = [(habit.activity, (habit.hour + 1) % 3)]
-  if habit.next_to is some(hour) { moves.push(((habit.activity + 1) % 3, hour)) }
-  moves
+// While `activity` is at `hour`, or missing if that's none, a fixer wants to change it. It may want
+// to change the next activity too.
+pub data Habit { activity: Index, hour: Index?, change: Change, next: Change? }
+
+pub data World { day: Day, pinned: Index?, fixers: [List<Habit>; 3] }
+
+fn any_index(edit rng: Rng) -> Index { rng.below(3) }
+
+fn any_change(edit rng: Rng) -> Change {
+  changes: [Change; 4] = [:delay, :move_to(any_index(edit rng)), :resize, :drop]
+  changes[rng.below(4)]
 }
 
-pub fn World.plan_text(self, hours: Hours) -> Text {
+// In most generated worlds a fixer or two are idle. Here all three have several habits.
+pub fn busy_world(seed: Int) -> World {
+  var rng = random.new(seed)
+  var world = World { day: [none; 3], pinned: Index.of(rng.below(9)), fixers: [[], [], []] }
+  for edit place in world.day { place = Place { hour: any_index(edit rng) } }
+  for edit habits in world.fixers {
+    for _ in 0..4 {
+      next: Change? = if rng.below(3) == 0 { any_change(edit rng) } else { none }
+      habits.push(Habit {
+        activity: any_index(edit rng),
+        hour: Index.of(rng.below(4)),
+        change: any_change(edit rng),
+        next,
+      })
+    }
+  }
+
+  world
+}
+
+// A line of a proposal, and the place that it would give its activity.
+data Wish { activity: Index, place: Place?, line: Text }
+
+fn Place.times(self, separator: Str) -> Text {
+  "0{@hour}:00{separator}0{@hour + if @is_long { 2 } else { 1 }}:00"
+}
+
+fn Place.details(self) -> Text {
+  if @has_crew { " crew=ana" } else { "" }
+}
+
+fn wish_for(day: Day, activity: Index, change: Change) -> Wish {
+  name = "a{activity}"
+  now = day[activity] else {
+    hour: Index = if change is :move_to(wanted) { wanted } else { 0 }
+    place = Place { hour, is_long: change is :resize, has_crew: change is :drop }
+    return Wish { activity, place, line: "add {name} {place.times(" ")}{place.details()}" }
+  }
+
+  match change {
+    :delay => wish_for(day, activity, :move_to((now.hour + 1) % 3))
+    :move_to(hour) => Wish {
+      activity,
+      place: Place { ..now, hour },
+      line: "move {name} 0{hour}:00",
+    }
+    :resize => {
+      place = Place { ..now, is_long: not now.is_long }
+      Wish { activity, place, line: "move {name} {place.times(" ")}" }
+    }
+    :drop => Wish { activity, place: none, line: "drop {name}" }
+  }
+}
+
+// A fixer with no wishes approves.
+fn World.wishes(self, rank: Size, day: Day) -> List<Wish> {
+  habit = @fixers[rank].first_where(habit => day[habit.activity]?.hour == habit.hour) else return []
+  var wishes: List<Wish> = [wish_for(day, habit.activity, habit.change)]
+  if habit.next is some(change) { wishes.push(wish_for(day, (habit.activity + 1) % 3, change)) }
+  wishes
+}
+
+// An activity that a fixer adds is never pinned.
+fn World.is_pinned(self, activity: Int) -> Bool {
+  @pinned == activity and @day[activity] is not none
+}
+
+fn World.plan_text(self, day: Day) -> Text {
   var text = ""
   for hour in 0..3 {
-    for activity in 0..3 {
-      status = if @pinned == activity { "pinned" } else { "movable" }
-      if hours[activity] == hour { text.add("a{activity} 0{hour}:00 0{hour + 1}:00 {status}\n") }
+    for activity, entry in day {
+      place = entry else continue
+      status = if @is_pinned(activity) { "pinned" } else { "movable" }
+      if place.hour == hour {
+        text.add("a{activity} {place.times(" ")} {status}{place.details()}\n")
+      }
     }
   }
 
   text
 }
 
-// Returns the next plan, and who moved what.
-fn World.play_round(self, hours: Hours) -> (Hours, List<(Text, Text)>) {
-  var next = hours, is_decided = [false; 3], movers = List<(Text, Text)>()
-  if @pinned is some(activity) { is_decided[activity] = true }
-  for rank, habits in @fixers {
-    moves = wishes(habits, hours)
-    if moves.any(((activity, hour)) => is_decided[activity] and next[activity] != hour) { continue }
-    for (activity, hour) in moves {
-      next[activity] = hour
-      is_decided[activity] = true
-      if hour != hours[activity] { movers.push(("f{rank}", "a{activity}")) }
-    }
-  }
-
-  (next, movers)
+// What one fixer said in a round, and what came of it.
+pub data Turn {
+  reply: Text = "approve",
+  reason: Text = "",
+  obstacle: Text? = none,
+  // Each activity that it changed, and how.
+  changes: List<(Index, Text)> = [],
 }
 
-pub fn World.verdict(self) -> Verdict {
-  var hours = @hours, history = List<Hours>()
-  loop {
-    if @fixers.all(habits => wishes(habits, hours).is_empty()) { return :accepted(hours) }
-    history.push(hours)
-    hours = @play_round(hours).0
-    if history.find(hours) is some(first) {
-      return :repeated(history.size, Set.of(history[first..].flat_map(plan => @play_round(plan).1)))
+pub data Round { plan: Text, turns: List<Turn>, next: Day }
+
+fn describe(before: Place?, after: Place?) -> Text {
+  match (before, after) {
+    (_, none) => "drops it"
+    (none, some(place)) => "adds it at {place.times("-")}"
+    (some(was), some(place)) => "moves it from {was.times("-")} to {place.times("-")}"
+  }
+}
+
+// `owners` has the first fixer that got its way with each activity.
+fn World.obstacle(self, wishes: [Wish], next: Day, owners: [Int?; 3]) -> Text? {
+  differing = wishes.filter(wish => wish.place != next[wish.activity]).map(wish => wish.activity)
+  if differing.first_where(activity => @is_pinned(activity)) is some(activity) {
+    return "a{activity} is pinned"
+  }
+
+  for rank in 0..3 {
+    if differing.first_where(activity => owners[activity] == rank) is some(activity) {
+      return "f{rank} has precedence on a{activity}"
     }
   }
+
+  none
+}
+
+fn World.play_round(self, day: Day, number: Int) -> Round {
+  var next = day, owners: [Int?; 3] = [none; 3], turns = List<Turn>()
+  for rank in 0..3 {
+    wishes = @wishes(rank, day)
+    var turn = Turn { obstacle: @obstacle(wishes, next, owners) }
+    if not wishes.is_empty() {
+      turn.reason = "reason {number}.{rank}"
+      turn.reply = wishes.map(wish => "{wish.line}\n").join("") + "propose {turn.reason}"
+    }
+
+    if turn.obstacle is none {
+      for Wish { activity, place, .. } in wishes {
+        next[activity] = place
+        owners[activity] = owners[activity] else rank
+        if place != day[activity] {
+          turn.changes.push((activity, describe(day[activity], place)))
+        }
+      }
+    }
+
+    turns.push(turn)
+  }
+
+  Round { plan: @plan_text(day), turns, next }
+}
+
+// The rounds up to the first plan that comes around again, which round `first_round` began with. A
+// plan that everyone approves comes around again too.
+pub data Story { rounds: List<Round>, first_round: Int }
+
+pub fn World.story(self) -> Story {
+  var day = @day, history = List<Day>(), rounds = List<Round>()
+  loop {
+    if history.find(day) is some(index) { return Story { rounds, first_round: index + 1 } }
+    history.push(day)
+    round = @play_round(day, history.size)
+    day = round.next
+    rounds.push(round)
+  }
+}
+
+fn in_words(names: [Text]) -> Text {
+  match names {
+    [a] => a
+    [a, b] => "{a} and {b}"
+    [a, b, c] => "{a}, {b} and {c}"
+    else => panic("there are one to three names")
+  }
+}
+
+// Each turn in the cycle, with the number of its round and the name of its fixer.
+fn Story.cycle(self) -> List<(Int, Text, Turn)> {
+  var turns = List<(Int, Text, Turn)>()
+  for number in @first_round..=@rounds.size {
+    for rank, turn in @rounds[number - 1].turns { turns.push((number, "f{rank}", turn)) }
+  }
+
+  turns
+}
+
+fn Story.fight_over(self, activity: Int) -> Text? {
+  var changes = Map<Text, List<Text>>()
+  for (number, fixer, turn) in @cycle() {
+    if turn.changes.first_where(change => change.0 == activity) is some((_, how)) {
+      changes.get_or_insert(fixer, []).push("round {number}: {fixer} {how} ({turn.reason})")
+    }
+  }
+
+  if changes.is_empty() { return none }
+  deed = if changes.size == 1 { "keeps undoing its own" } else { "keep undoing each other's" }
+  var text = "{in_words(changes.keys())} {deed} changes to a{activity}:"
+  for _, lines in changes {
+    text.add("\n  {lines[0]}")
+    if lines.size == 2 { text.add(", and changes it 1 more time") }
+    if lines.size > 2 { text.add(", and changes it {lines.size - 1} more times") }
+  }
+
+  text
+}
+
+fn Story.objections(self) -> List<Text> {
+  turns = @cycle()
+  var lines = Map<(Text, Text), Text>()
+  for (_, fixer, turn) in turns {
+    is_fighting = turns.any(other => other.1 == fixer and not other.2.changes.is_empty())
+    if turn.reply == "approve" or (turn.obstacle is none and is_fighting) { continue }
+    setback = turn.obstacle else "its proposal changes nothing"
+    _ = lines.get_or_insert((fixer, setback), "{fixer} objects ({turn.reason}), but {setback}")
+  }
+
+  lines.values()
+}
+
+// The account's parts, whose order isn't a rule: its summary, its fights and its objections.
+fn Story.account(self) -> Set<Text> {
+  last = @rounds.size
+  summary = if last == @first_round {
+    "round {last} left the plan as it was"
+  } else {
+    "round {last} brought back the plan that round {@first_round} began with"
+  }
+
+  var parts = Set<Text>()
+  parts.add("mediate: no agreement: {summary}")
+  parts.extend([0, 1, 2].filter_map(activity => @fight_over(activity)))
+  parts.extend(@objections())
+  parts
+}
+
+pub table Fault | complaint: Str {
+  exits         | "exited with code 7"
+  hangs         | "ran out of time"
+  garbles       | "gave a reply that isn't UTF-8"
+  says_nothing  | "gave a bad reply: line 1: the reply ended without approve or propose"
+  drops_unknown | "gave a bad reply: line 1: the plan has no activity of that name: drop a9"
+}
+
+pub type RoundNumber = Int where 1 <= it <= 5
+
+// What may cut a run short: a limit on rounds, and for each fixer a round in which it breaks.
+pub data Trouble { max_rounds: RoundNumber? = none, faults: [(RoundNumber, Fault)?; 3] = [none; 3] }
+
+pub fn Trouble.fault(self, rank: Int, round: Int) -> Fault? {
+  (when, fault) = try @faults[rank]
+  if when == round { fault } else { none }
+}
+
+// How a run ends after this many rounds. The messages are what it says on standard error.
+pub data Verdict { rounds: Int, exit_code: Int, plan: Text = "", messages: Set<Text> = Set() }
+
+fn refused(rounds: Int, exit_code: Int, message: Str) -> Verdict {
+  Verdict { rounds, exit_code, messages: Set.of<Text>(["mediate: {message}"]) }
+}
+
+pub fn Story.verdict(self, trouble: Trouble) -> Verdict {
+  for number in 1..=@rounds.size {
+    round = @rounds[number - 1]
+    complaints =
+      [0, 1, 2].filter_map(rank => "f{rank} {(try trouble.fault(rank, number)).complaint}")
+    if not complaints.is_empty() {
+      return refused(number, 3, "round {number}: {complaints.join("; ")}")
+    }
+
+    objectors =
+      [0, 1, 2].filter(rank => round.turns[rank].reply != "approve").map(rank => "f{rank}")
+    if objectors.is_empty() {
+      return Verdict { rounds: number, exit_code: 0, plan: round.plan }
+    }
+
+    // A cycle that's found in the last round that's allowed is still told.
+    if number == trouble.max_rounds and number < @rounds.size {
+      return refused(
+        number,
+        4,
+        "gave up after round {number}, with {in_words(objectors)} still objecting",
+      )
+    }
+  }
+
+  Verdict { rounds: @rounds.size, exit_code: 1, messages: @account() }
 }
