@@ -18,6 +18,13 @@ pub fn parse(text: Str) -> List<Fixer> {
   // With no fixers, any plan at all would be accepted.
   claim if succeeds { result.size > 0 }
 
+  // A name stands for one fixer, so one's approval can't count as another's.
+  claim if succeeds {
+    every later in 0..result.size {
+      every earlier in 0..later { result[earlier].name != result[later].name }
+    }
+  }
+
   var roster = List<Fixer>()
   lines = text.lines()
   for index, line in lines {
@@ -45,6 +52,15 @@ fn parse_fixer(line: Str) -> Fixer? {
 }
 
 fn Fixer.run(self, plan_text: Str, timeout: Duration) -> exec.RunResult {
+  // It runs this fixer's command once, on this text, and a complete result is that command's own.
+  claim exec.run.calls.size == 1
+  claim before exec.run(command, _, _, _, input, _) {
+    identical(command, exec.any_program("/bin/sh", ["-c", "--", @command]))
+      and input == plan_text.bytes
+  }
+
+  claim if result.complete { last exec.run returned outcome and outcome == result }
+
   // In a tree, nothing that the fixer started can outlive its turn and disturb a later round.
   options = exec.Start { group: :tree(grace), input_permit: exec.any_input() }
   command = exec.any_program("/bin/sh", ["-c", "--", @command])
@@ -68,25 +84,75 @@ fn why_unfinished(outcome: exec.RunResult) -> Text? {
   }
 }
 
+spec fn is_approving(outcome: exec.RunResult) -> Bool {
+  outcome.status is :exited(0)
+    and outcome.complete
+    and outcome.unchecked_output.utf8() is some(text)
+    and replies.is_approval(text)
+}
+
 fn read_reply(plan: Plan, outcome: exec.RunResult) -> Reply {
   claim if succeeds { outcome.status is :exited(0) and outcome.complete }
+  claim if succeeds { (result is :approve) == is_approving(outcome) }
 
   if why_unfinished(outcome) is some(why) { fail NoReply { why } }
   text = outcome.unchecked_output.utf8() else fail NoReply { why: "gave a reply that isn't UTF-8" }
   replies.parse(plan, text) catch e { fail NoReply { why: "gave a bad reply: {e}" } }
 }
 
+// Whether this fixer was sent exactly these bytes, printed an approval and exited with 0.
+pub spec fn has_approved(fixer: Fixer, plan_text: [u8]) -> Bool {
+  any Fixer.run(asked, sent, _) returned outcome {
+    asked == fixer and sent.bytes == plan_text and is_approving(outcome)
+  }
+}
+
 // Runs all the fixers at once, and returns their replies in order of precedence.
 pub fn ask_all(roster: [Fixer], plan: Plan, timeout: Duration = forever) -> List<Reply> {
   claim if succeeds { result.size == roster.size }
+
+  // Each reply is read from what its own fixer printed about this plan, whenever that arrived.
+  claim if succeeds {
+    every rank in 0..roster.size {
+      any Fixer.run(fixer, text, _) returned outcome {
+        fixer == roster[rank]
+          and text == plans.format(plan)
+          and read_reply(plan, outcome) returns reply
+          and identical(reply, result[rank])
+      }
+    }
+  }
+
+  claim if succeeds {
+    every rank in 0..roster.size {
+      if result[rank] is :approve { has_approved(roster[rank], plans.format(plan).bytes) }
+    }
+  }
 
   // Nothing is looked at until every fixer has ended, not even a failure or a diagnostic. That's
   // what keeps the order of arrival out of all that this program prints.
   plan_text = plans.format(plan)
   outcomes = tasks.map(roster, fixer => fixer.run(plan_text, timeout))
+  prove every rank in 0..roster.size {
+    any Fixer.run(fixer, text, _) returned outcome {
+      fixer == roster[rank] and text == plan_text and outcome == outcomes[rank]
+    }
+  }
 
   var answers = List<Reply>(), complaints = List<Text>()
   for rank, outcome in outcomes {
+    invariant if complaints.is_empty() {
+      every done in 0..rank {
+        if answers.get(done) is some(:approve) { is_approving(outcomes[done]) }
+      }
+    }
+
+    invariant if complaints.is_empty() {
+      answers.size == rank and every done in 0..rank {
+        read_reply(plan, outcomes[done]) returns reply and identical(reply, answers[done])
+      }
+    }
+
     name = roster[rank].name
     for line in outcome.error.utf8_lossy().lines() { io.print_error("[{name}] {line}") }
     reply = read_reply(plan, outcome) catch e {

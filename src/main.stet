@@ -10,6 +10,16 @@ import ./merging
 import ./negotiations { Negotiation }
 import ./plans { Plan }
 
+// Whatever is printed was sent, byte for byte, to every fixer in the list, and each approved it.
+claim before io.write_stdout(bytes) {
+  last fixers.parse returned roster
+    and roster.size > 0
+    and every fixer in roster { fixers.has_approved(fixer, bytes) }
+}
+
+// Nothing else goes to standard output, apart from the text of --help.
+claim never uses Stdout except [io.write_stdout, cli.read, cli.report]
+
 // Circulates a day plan among fixing commands, and prints it once all of them approve.
 data Options {
   fixers: cli.File,         // a line of NAME: COMMAND for each fixer, highest precedence first
@@ -58,6 +68,10 @@ fn circulate(roster: [Fixer], first_plan: Plan, options: Options) -> Plan {
       and identical(plan, result)
       and answers.size == roster.size
       and every answer in answers { answer is :approve }
+  }
+
+  claim if succeeds {
+    every fixer in roster { fixers.has_approved(fixer, plans.format(result).bytes) }
   }
 
   // No plan has a pinned activity out of place, not even one that only the fixers see.

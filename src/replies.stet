@@ -57,6 +57,12 @@ fn parse_edit(plan: Plan, words: [Str]) -> (Text, Edit) {
 type Draft { edits: Map<Text, Edit> = Map(), verdict: Reply? = none }
 
 fn Draft.read_line(edit self, plan: Plan, words: [Str]) {
+  claim if succeeds { old @verdict is none }
+  claim if succeeds { (@verdict is some(:approve)) == (words == ["approve"]) }
+  claim if succeeds {
+    if @verdict is some(:approve) { (old @edits).is_empty() } else { not @edits.is_empty() }
+  }
+
   if @verdict is not none { fail Problem.after_verdict }
   match words {
     ["approve"] => {
@@ -75,12 +81,35 @@ fn Draft.read_line(edit self, plan: Plan, words: [Str]) {
   }
 }
 
+// Whether `text` says approve, and apart from comments nothing else.
+pub spec fn is_approval(text: Str) -> Bool {
+  opaque
+  (any line in text.lines() { says_approve(line) })
+    and every line in text.lines() { plans.is_blank_or_comment(line) or says_approve(line) }
+}
+
+spec fn says_approve(line: Str) -> Bool {
+  not plans.is_blank_or_comment(line) and line.word_list() == ["approve"]
+}
+
 // The verdict comes last so that a reply that was cut short, as when the first command of a
 // pipeline dies, can't pass for an approval or for a smaller proposal.
 pub fn parse(plan: Plan, text: Str) -> Reply {
+  // Nothing else passes for an approval, and an approval is never read as a proposal.
+  claim if succeeds { (result is :approve) == is_approval(text) }
+
   var draft = Draft {}
   lines = text.lines()
   for index, line in lines {
+    invariant (draft.verdict is some(:approve)) == any done in lines[..index] { says_approve(done) }
+    invariant if draft.verdict is some(:approve) {
+      every done in lines[..index] { plans.is_blank_or_comment(done) or says_approve(done) }
+    }
+
+    invariant if draft.verdict is none and draft.edits.is_empty() {
+      every done in lines[..index] { plans.is_blank_or_comment(done) }
+    }
+
     if plans.is_blank_or_comment(line) { continue }
     draft.read_line(plan, line.words().list()) catch e {
       message = match e {
