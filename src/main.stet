@@ -7,7 +7,7 @@ import sockets
 import ./accounts
 import ./fixers { Fixer }
 import ./merging
-import ./negotiations { Negotiation }
+import ./negotiations { Negotiation, Round }
 import ./plans { Plan }
 
 // Whatever is printed was sent, byte for byte, to every fixer in the list, and each approved it.
@@ -59,6 +59,24 @@ fn read_input<T: Owned>(file: Path?, name: Str, parse: fn(Str) -> T fails plans.
   }
 }
 
+// Whether the fixers have answered this version.
+spec fn was_circulated(plan: Plan) -> Bool {
+  any fixers.ask_all(_, earlier, _) returned _ { negotiations.is_same_version(earlier, plan) }
+}
+
+// Whether this is the plan that the latest round's replies make.
+spec fn is_next(plan: Plan) -> Bool {
+  last fixers.ask_all(_, given, _) returned answers
+    and identical(plan, merging.merge(given, answers).plan)
+}
+
+// Whether the fixers answered `plan`, and these were the rulings on their replies.
+spec fn took_place(plan: Plan, round: Round) -> Bool {
+  any fixers.ask_all(_, given, _) returned answers {
+    identical(given, plan) and identical(round, merging.merge(given, answers).rulings)
+  }
+}
+
 // Returns the accepted plan.
 fn circulate(roster: [Fixer], first_plan: Plan, options: Options) -> Plan {
   // Every fixer approved this exact version.
@@ -78,9 +96,62 @@ fn circulate(roster: [Fixer], first_plan: Plan, options: Options) -> Plan {
   claim before fixers.ask_all(_, plan, _) { merging.keeps_pins(first_plan, plan) }
   claim if succeeds { merging.keeps_pins(first_plan, result) }
 
+  // The fixers get the planner's plan, and then what each round makes of it, but no version twice.
+  claim before fixers.ask_all(_, plan, _) {
+    if fixers.ask_all called { is_next(plan) } else { identical(plan, first_plan) }
+  }
+
+  claim before fixers.ask_all(_, plan, _) { not was_circulated(plan) }
+
+  // An account is only given of rounds that took place, up to one that brought back an earlier
+  // plan.
+  claim before accounts.describe_cycle(cycle, _) {
+    is_next(cycle.plan)
+      and was_circulated(cycle.plan)
+      and cycle.first_round + cycle.rounds.size - 1 == fixers.ask_all.calls.size
+      and every index in 0..cycle.rounds.size { took_place(cycle.path[index], cycle.rounds[index]) }
+  }
+
+  // The run ends without a plan for just these three reasons.
+  claim if fails Failure { exit, message } {
+    match exit {
+      :deadlocked => last accounts.describe_cycle returned account and message == account
+      :broken_fixer => fixers.ask_all failed _
+      :out_of_rounds => options.max_rounds is some(limit) and fixers.ask_all.calls.size == limit
+      :bad_input | :output_lost => false
+    }
+  }
+
+  // Once all have approved a plan, it's accepted.
+  claim if fails {
+    every fixers.ask_all(_, _, _) returned answers {
+      any answer in answers { answer is not :approve }
+    }
+  }
+
   names = roster.map(fixer => fixer.name)
   var negotiation = Negotiation(first_plan)
   loop {
+    invariant fixers.ask_all.calls.size == negotiation.rounds.size
+    invariant if negotiation.rounds.size == 0 {
+      identical(negotiation.plan, first_plan)
+    } else {
+      is_next(negotiation.plan)
+    }
+
+    invariant every index in 0..negotiation.rounds.size {
+      took_place(negotiation.path[index], negotiation.rounds[index])
+    }
+
+    invariant every fixers.ask_all(_, given, _) returned _ {
+      any index in 0..negotiation.rounds.size { identical(given, negotiation.path[index]) }
+    }
+
+    invariant not was_circulated(negotiation.plan)
+    invariant every fixers.ask_all(_, _, _) returned answers {
+      any answer in answers { answer is not :approve }
+    }
+
     round = negotiation.rounds.size + 1
     answers = fixers.ask_all(roster, negotiation.plan, options.timeout else forever) catch e {
       fail Failure { exit: :broken_fixer, message: "round {round}: {e.complaints.join("; ")}" }

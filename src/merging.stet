@@ -56,6 +56,16 @@ spec fn is_edited(rulings: [Ruling], name: Text) -> Bool {
   any ruling in rulings { ruling is :applied(proposal) and proposal.edits.has(name) }
 }
 
+// Whether `after` has all of each applied proposal, and is otherwise the same as `before`.
+pub spec fn leads_to(before: Plan, rulings: [Ruling], after: Plan) -> Bool {
+  (every ruling in rulings {
+    if ruling is :applied(proposal) { is_carried_out(proposal, after) }
+  })
+    and every name: Text {
+      is_edited(rulings, name) or after.get(name) == before.get(name)
+    }
+}
+
 fn rule_on(reply: Reply, plan: Plan, earlier: [Ruling]) -> Ruling {
   claim is_fair(result, reply, plan, earlier)
 
@@ -102,14 +112,7 @@ pub fn merge(plan: Plan, answers: [Reply]) -> Merged {
   }
 
   // All of an applied proposal is in the new plan, and nothing else changes.
-  claim every ruling in result.rulings {
-    if ruling is :applied(proposal) { is_carried_out(proposal, result.plan) }
-  }
-
-  claim every name: Text {
-    is_edited(result.rulings, name) or result.plan.get(name) == plan.get(name)
-  }
-
+  claim leads_to(plan, result.rulings, result.plan)
   claim keeps_pins(plan, result.plan)
 
   var next = plan, rulings = List<Ruling>()
