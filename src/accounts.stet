@@ -1,8 +1,8 @@
 // Tells the planner why there's no plan. What a fixer does again and again is told once, so a
 // long cycle still has a short account.
-import ./merging { Obstacle }
-import ./negotiations { Cycle }
-import ./plans { Activity }
+import ./merging { Obstacle, Ruling }
+import ./negotiations { Cycle, Round }
+import ./plans { Activity, Plan }
 import ./replies { Proposal, Reply }
 
 // If the same fixers fight over more activities than this, the rest are only named.
@@ -14,6 +14,9 @@ data Part { first_change: Text, changes: Int = 0 }
 // The part of each fixer that changed an activity, by the fixer's name.
 type Fight = Map<Text, Part>
 
+// The fight over each activity, by the activity's name.
+type Fights = Map<Text, Fight>
+
 fn describe_change(before: Activity?, after: Activity?) -> Text {
   placed = after else return "drops it"
   found = before else return "adds it at {placed.slot}"
@@ -24,23 +27,114 @@ fn reason_in_parentheses(proposal: Proposal) -> Text {
   if proposal.reason.is_empty() { "" } else { " ({proposal.reason})" }
 }
 
+// Whether one of these rulings applied an edit of this fixer's to the activity.
+spec fn was_edited_by(round: [Ruling], fixers: [Text], fixer: Text, activity: Text) -> Bool {
+  any rank in 0..round.size {
+    fixers.get(rank) == fixer and round[rank] is :applied(proposal) and proposal.edits.has(activity)
+  }
+}
+
+// Whether an edit of this fixer's changed the activity in one of the cycle's first rounds.
+spec fn was_changed_by(
+  cycle: Cycle,
+  rounds: Int,
+  fixers: [Text],
+  fixer: Text,
+  activity: Text,
+) -> Bool {
+  any index in 0..min(rounds, cycle.rounds.size) {
+    cycle.path[index].get(activity) != cycle.path[index + 1].get(activity)
+      and was_edited_by(cycle.rounds[index], fixers, fixer, activity)
+  }
+}
+
+spec fn is_listed(fights: Fights, activity: Text, fixer: Text) -> Bool {
+  fights.get(activity) is some(fight) and fight.has(fixer)
+}
+
+// Adds what each fixer changed in a round that led from `before` to `after`.
+fn note_changes(
+  edit fights: Fights,
+  round: Round,
+  number: Int,
+  fixers: [Text],
+  before: Plan,
+  after: Plan,
+) {
+  claim every activity: Text, fixer: Text {
+    is_listed(fights, activity, fixer)
+      == (is_listed(old fights, activity, fixer)
+        or (before.get(activity) != after.get(activity)
+          and was_edited_by(round, fixers, fixer, activity)))
+  }
+
+  for rank, ruling in round {
+    invariant every activity: Text, fixer: Text {
+      is_listed(fights, activity, fixer)
+        == (is_listed(old fights, activity, fixer)
+          or (before.get(activity) != after.get(activity)
+            and was_edited_by(round[..rank], fixers, fixer, activity)))
+    }
+
+    :applied(proposal) = ruling else continue
+    spec so_far = fights
+    for name, _ in proposal.edits {
+      invariant every activity: Text, fixer: Text {
+        is_listed(fights, activity, fixer)
+          == (is_listed(so_far, activity, fixer)
+            or (before.get(activity) != after.get(activity)
+              and fixers.get(rank) == fixer
+              and proposal.edits.has(activity)
+              and not _rest.has(activity)))
+      }
+
+      if after.get(name) == before.get(name) { continue }
+      change = describe_change(before.get(name), after.get(name)) + reason_in_parentheses(proposal)
+      first_change = "round {number}: {fixers[rank]} {change}"
+      edit fight = fights.get_or_insert(name, Map())
+      fight.get_or_insert(fixers[rank], Part { first_change }).changes += 1
+    }
+  }
+}
+
 // Replays the cycle. It ends with the plan that it began with, so every change in it gets undone.
-fn find_fights(cycle: Cycle, fixers: [Text]) -> Map<Text, Fight> {
-  var fights = Map<Text, Fight>(), plan = copy cycle.plan
+fn find_fights(cycle: Cycle, fixers: [Text]) -> Fights {
+  // A fixer is listed under an activity just when it changed that activity in the cycle. The two
+  // plans in the condition have one text, and plans.tests checks that such plans are equal.
+  claim if cycle.path[0] == cycle.plan {
+    every activity: Text, fixer: Text {
+      is_listed(result, activity, fixer)
+        == was_changed_by(cycle, cycle.rounds.size, fixers, fixer, activity)
+    }
+  }
+
+  var fights: Fights = Map(), plan = copy cycle.plan
   for index, round in cycle.rounds {
-    // Two fixers may make the same change, so each is compared with the plan that it was given.
-    given = copy plan
-    for rank, ruling in round {
-      :applied(proposal) = ruling else continue
-      merging.apply(edit plan, proposal)
-      for name, _ in proposal.edits {
-        if plan.get(name) == given.get(name) { continue }
-        change = describe_change(given.get(name), plan.get(name)) + reason_in_parentheses(proposal)
-        first_change = "round {cycle.first_round + index}: {fixers[rank]} {change}"
-        edit fight = fights.get_or_insert(name, Map())
-        fight.get_or_insert(fixers[rank], Part { first_change }).changes += 1
+    invariant if cycle.path[0] == cycle.plan {
+      every name: Text { plan.get(name) == cycle.path[index].get(name) }
+    }
+
+    invariant if cycle.path[0] == cycle.plan {
+      every activity: Text, fixer: Text {
+        is_listed(fights, activity, fixer) == was_changed_by(cycle, index, fixers, fixer, activity)
       }
     }
+
+    given = copy plan
+    for rank, ruling in round {
+      invariant every name: Text {
+        plan.get(name)
+          == if merging.is_edited(round[..rank], name) {
+            cycle.path[index + 1].get(name)
+          } else {
+            given.get(name)
+          }
+      }
+
+      if ruling is :applied(proposal) { merging.apply(edit plan, proposal) }
+    }
+
+    note_changes(edit fights, round, cycle.first_round + index, fixers, given, plan)
   }
 
   fights
@@ -61,7 +155,7 @@ fn describe_part(part: Part) -> Text {
   "{part.first_change}, and changes it {(part.changes - 1).with_noun("more time", "more times")}"
 }
 
-fn describe_fights(fights: Map<Text, Fight>) -> List<Text> {
+fn describe_fights(fights: Fights) -> List<Text> {
   var lines = List<Text>()
   for _, group in fights.entry_list().group_by(fight => fight.value.keys().sorted()) {
     for fight in group.first_items(fights_in_detail) {
@@ -87,7 +181,7 @@ fn describe_obstacle(obstacle: Obstacle, fixers: [Text]) -> Text {
 
 // Has a line for each obstacle that a fixer met, and for each fixer that only asked for what the
 // plan already had.
-fn describe_objections(cycle: Cycle, fixers: [Text], fights: Map<Text, Fight>) -> List<Text> {
+fn describe_objections(cycle: Cycle, fixers: [Text], fights: Fights) -> List<Text> {
   fighters = Set.of(fights.values().flat_map(fight => fight.keys()))
   var lines = List<Text>(), described = Set<(Size, Text)>()
   for round in cycle.rounds {

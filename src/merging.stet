@@ -52,7 +52,7 @@ spec fn is_carried_out(proposal: Proposal, plan: Plan) -> Bool {
   }
 }
 
-spec fn is_edited(rulings: [Ruling], name: Text) -> Bool {
+pub spec fn is_edited(rulings: [Ruling], name: Text) -> Bool {
   any ruling in rulings { ruling is :applied(proposal) and proposal.edits.has(name) }
 }
 
