@@ -13,6 +13,13 @@ pub data Broken { complaints: List<Text> }
 // How long a fixer's processes get to end by themselves before they're killed.
 pub const grace = 1s
 
+// Whether these are the fixers on these lines, one for each and in order.
+spec fn are_listed(roster: [Fixer], lines: [Str]) -> Bool {
+  entries = lines.filter(line => not plans.is_blank_or_comment(line))
+  roster.size == entries.size
+    and every rank in 0..roster.size { parse_fixer(entries[rank]) == roster[rank] }
+}
+
 // Reads lines of the form `NAME: COMMAND`. The first has the highest precedence.
 pub fn parse(text: Str) -> List<Fixer> {
   // With no fixers, any plan at all would be accepted.
@@ -25,9 +32,14 @@ pub fn parse(text: Str) -> List<Fixer> {
     }
   }
 
+  // No line is skipped, and precedence is the order of the lines.
+  claim if succeeds { are_listed(result, text.lines()) }
+
   var roster = List<Fixer>()
   lines = text.lines()
   for index, line in lines {
+    invariant are_listed(roster, lines[..index])
+
     if plans.is_blank_or_comment(line) { continue }
     number = index + 1
     fixer = parse_fixer(line) else fail BadLine { number, message: "expected NAME: COMMAND" }

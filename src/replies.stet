@@ -53,6 +53,12 @@ fn parse_edit(plan: Plan, words: [Str]) -> (Text, Edit) {
   }
 }
 
+spec fn is_edit(words: [Str]) -> Bool { words.first() is some("move" | "add" | "drop") }
+
+spec fn has_edit(edits: Map<Text, Edit>, plan: Plan, words: [Str]) -> Bool {
+  parse_edit(plan, words) returns (name, change) and edits.get(name) == change
+}
+
 // A reply that's still being read.
 type Draft { edits: Map<Text, Edit> = Map(), verdict: Reply? = none }
 
@@ -62,6 +68,10 @@ fn Draft.read_line(edit self, plan: Plan, words: [Str]) {
   claim if succeeds {
     if @verdict is some(:approve) { (old @edits).is_empty() } else { not @edits.is_empty() }
   }
+
+  claim every name, change in old @edits { @edits.get(name) == change }
+  claim if succeeds and is_edit(words) { has_edit(@edits, plan, words) }
+  claim if succeeds and @verdict is some(:propose(proposal)) { identical(proposal.edits, @edits) }
 
   if @verdict is not none { fail Problem.after_verdict }
   match words {
@@ -98,6 +108,15 @@ pub fn parse(plan: Plan, text: Str) -> Reply {
   // Nothing else passes for an approval, and an approval is never read as a proposal.
   claim if succeeds { (result is :approve) == is_approval(text) }
 
+  // No edit is lost on the way from the reply to the proposal.
+  claim if succeeds and result is :propose(proposal) {
+    every line in text.lines() {
+      if not plans.is_blank_or_comment(line) and is_edit(line.words().list()) {
+        has_edit(proposal.edits, plan, line.words().list())
+      }
+    }
+  }
+
   var draft = Draft {}
   lines = text.lines()
   for index, line in lines {
@@ -108,6 +127,16 @@ pub fn parse(plan: Plan, text: Str) -> Reply {
 
     invariant if draft.verdict is none and draft.edits.is_empty() {
       every done in lines[..index] { plans.is_blank_or_comment(done) }
+    }
+
+    invariant if draft.verdict is some(:propose(proposal)) {
+      identical(proposal.edits, draft.edits)
+    }
+
+    invariant every done in lines[..index] {
+      if not plans.is_blank_or_comment(done) and is_edit(done.words().list()) {
+        has_edit(draft.edits, plan, done.words().list())
+      }
     }
 
     if plans.is_blank_or_comment(line) { continue }
