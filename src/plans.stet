@@ -20,6 +20,7 @@ pub table Problem | message: Str {
   past_midnight   | "the activity would end after 24:00"
   bad_status      | "the fourth word has to be pinned or movable"
   name_taken      | "the plan already has an activity of that name"
+  mark_in_name    | "a name can't begin with a byte-order mark"
 }
 
 // A mistake in any of the program's inputs, which are all read by lines.
@@ -59,6 +60,12 @@ pub fn Slot.moved_to(self, start: Minute) -> Slot {
   Slot { start, end }
 }
 
+pub fn check_new_name(plan: Plan, name: Str) {
+  // If this activity came first in the printed plan, a reader would drop the mark from its name.
+  if name.starts_with("\u{feff}") { fail Problem.mark_in_name }
+  if plan.has(name) { fail Problem.name_taken }
+}
+
 fn read_activity(edit plan: Plan, words: [Str]) {
   [name, start, end, status, ..] = words else fail Problem.too_few_words
 
@@ -69,7 +76,7 @@ fn read_activity(edit plan: Plan, words: [Str]) {
     else => fail Problem.bad_status
   }
 
-  if plan.has(name) { fail Problem.name_taken }
+  check_new_name(plan, name)
   details = words[4..].map(word => copy word)
   plan[name] = Activity { slot: parse_slot(start, end), is_pinned, details }
 }

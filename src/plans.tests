@@ -28,6 +28,7 @@ test "a mistake is reported with its line" {
     ("run 09:00 09:00 movable", Problem.ends_too_soon),
     ("run 23:00 01:00 movable", Problem.ends_too_soon),
     ("call 11:00 12:00 movable", Problem.name_taken),
+    ("\u{feff}run 07:00 08:00 pinned", Problem.mark_in_name),
   )
   expect parse("call 08:00 08:15 pinned\n\n{line}") fails BadLine {
     number: 3,

@@ -41,7 +41,7 @@ fn parse_edit(plan: Plan, words: [Str]) -> (Text, Edit) {
       (name, :place(Activity { ..find(plan, name), slot: plans.parse_slot(start, end) }))
     ["add", name, start, end, ..] => {
       if name.starts_with("#") { fail Problem.comment_as_name }
-      if plan.has(name) { fail plans.Problem.name_taken }
+      plans.check_new_name(plan, name)
       details = words[4..].map(word => copy word)
       (name, :place(Activity { slot: plans.parse_slot(start, end), details }))
     }

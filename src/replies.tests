@@ -1,3 +1,5 @@
+import ./merging
+
 fn read_reply(text: Str) -> Reply {
   parse(plans.parse("run 09:00 10:00 movable crew=ana\nlab 13:00 15:00 movable"), text)
 }
@@ -41,6 +43,7 @@ test "one bad line spoils the whole reply" {
     ("move lab 11:00", Problem.edited_twice.message),
     ("approve", Problem.approved_edits.message),
     ("add run 11:00 12:00", plans.Problem.name_taken.message),
+    ("add \u{feff}#swim 07:00 08:00", plans.Problem.mark_in_name.message),
     ("move run 23:01", plans.Problem.past_midnight.message),
     ("move run noon", plans.Problem.bad_time.message),
     ("move run 11:00 11:00", plans.Problem.ends_too_soon.message),
@@ -61,5 +64,34 @@ test "a reply has one verdict, which comes last" {
   expect read_reply("approve\ndrop lab") fails BadLine {
     number: 2,
     message: "nothing can follow approve or propose: drop lab",
+  }
+}
+
+// Parts of words that the text of a plan could lose, or take for something else.
+table Piece       | text: Str {
+  letter          | "a"
+  hash            | "#"
+  status          | "pinned"
+  space           | " "
+  form_feed       | "\u{c}"
+  cr              | "\r"
+  vertical_tab    | "\u{b}"
+  nul             | "\u{0}"
+  no_break_space  | "\u{a0}"
+  byte_order_mark | "\u{feff}"
+}
+
+// Versions are told apart by their text, so two plans that differ mustn't have the same one.
+test "whatever odd words a planner or a fixer gets into a plan, its text reads back as that plan" {
+  word = each(Piece.all).text + each(Piece.all).text + each("", "b")
+  last_line = "lab 13:00 15:00 pinned\n"
+  if each(true, false) {
+    plan = plans.parse("{last_line}{word} 09:00 10:00 movable {word}") catch _ { return }
+    expect plans.parse(plans.format(plan)) == plan
+  } else {
+    var plan = plans.parse(last_line)
+    reply = parse(plan, "add {word} 09:00 10:00 {word}\npropose") catch _ { return }
+    plan = merging.merge(plan, [reply]).plan
+    expect plan.size == 2 and plans.parse(plans.format(plan)) == plan
   }
 }
