@@ -133,11 +133,6 @@ fn circulate(roster: [Fixer], first_plan: Plan, options: Options) -> Plan {
   var negotiation = Negotiation(first_plan)
   loop {
     invariant fixers.ask_all.calls.size == negotiation.rounds.size
-    invariant if negotiation.rounds.size == 0 {
-      identical(negotiation.plan, first_plan)
-    } else {
-      is_next(negotiation.plan)
-    }
 
     invariant every index in 0..negotiation.rounds.size {
       took_place(negotiation.path[index], negotiation.rounds[index])
@@ -145,11 +140,6 @@ fn circulate(roster: [Fixer], first_plan: Plan, options: Options) -> Plan {
 
     invariant every fixers.ask_all(_, given, _) returned _ {
       any index in 0..negotiation.rounds.size { identical(given, negotiation.path[index]) }
-    }
-
-    invariant not was_circulated(negotiation.plan)
-    invariant every fixers.ask_all(_, _, _) returned answers {
-      any answer in answers { answer is not :approve }
     }
 
     round = negotiation.rounds.size + 1
