@@ -32,6 +32,7 @@
   for a pinned activity, and is never an approval.
 - A round waits for every fixer, even after one has failed. What they wrote to standard error is
   then passed on in order of precedence, with `[NAME]` before each line.
+- The last round that `--max-rounds` allows can still accept a plan, or end with an account.
 - A process that a fixer leaves running is killed after a second, and that fixer counts as failed.
 - At a timeout, SIGINT, SIGTERM or SIGHUP, fixers get SIGTERM, and SIGKILL a second later. One that's
   still being sent the plan is killed at once. After a signal, the program ends by that signal.

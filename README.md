@@ -59,17 +59,37 @@ Only an accepted plan goes to standard output. Everything else goes to standard 
 
 ## What's proved, and what's tested
 
-These are proved, for any plan and any replies once they've been read:
-- The plan that's printed is the last one that was circulated, and that round had as many approvals
-  as there are fixers. A command that failed never counts as having replied.
-- Every edit of an applied proposal is in the next plan, and nothing else in it changes.
-- A proposal is applied exactly when neither a pin nor an applied proposal of higher precedence is
-  in its way.
-- Pinned activities are unchanged in every plan that's circulated or accepted.
+These are proved, for any plan and whatever the fixers print:
+- **Approval.** The bytes that are printed were given to the command of every fixer in the list.
+  Each exited with 0, having printed `approve` and nothing else but blank lines and comments. A plan
+  is accepted in the first round in which all the replies are read as approvals.
+- **Order.** Each reply is read from its own fixer's output, and takes that fixer's place in the
+  list, whenever it arrived.
+- **Whole proposals.** Every edit in a reply is in its proposal. Every edit of an applied proposal
+  is in the next plan that's circulated, and nothing else in it changes.
+- **Precedence.** A proposal is applied exactly when neither a pin nor an applied proposal of higher
+  precedence is in its way.
+- **Pins.** Pinned activities are unchanged in every plan that's circulated or accepted.
+- **Stopping.** No version is circulated twice. The rounds end without a plan only if a version
+  comes around again, a round lacks a usable reply, or `--max-rounds` have been played.
+- **The cycle.** An account is made from the run's last rounds, with their real numbers. They lead
+  from a version back to that version. The fights that are found in them pair a fixer with an
+  activity just when its applied edit changed that activity.
 
-These are only tested:
-- The order in which replies arrive changes nothing that's printed, a run stops at the first plan
-  that repeats, and the account names the right fixers and activities. Generated runs are compared
-  with a plain model for these.
-- Reading and writing the text of plans and replies, and matching each reply with its fixer.
-- Pipes, timeouts, signals and stray processes, which the scripts in test/ try for real.
+The proofs stop here, and the rest is only tested:
+- **Text.** The proofs take as given what one line of a plan, a reply or the list of fixers means,
+  which lines are comments, and how a plan is written out. That includes which activities are pinned.
+- **Versions.** A version is a plan's text. That two plans with the same text have the same
+  activities is tested, by reading printed plans back. The proof about fights assumes it.
+- **The account's words.** That covers turning the fights into lines, the round numbers in those
+  lines, the "objects" lines, and the message at `--max-rounds`.
+- **Whole runs.** Generated runs are compared with a plain model, on each plan that's circulated,
+  the exit code and every line that's printed. Each is run with two orders of arrival, and has to
+  print the same. Their three fixers move, resize, add and drop three activities, break in five
+  ways and meet `--max-rounds`. It's these tests that show that a good reply isn't refused.
+- **Processes.** The proofs end at the call that runs a command. The scripts in test/ try real
+  pipes, stray processes, replies that aren't UTF-8, a timeout and all three signals. They stop a
+  fixer both while it's being sent the plan and afterward.
+
+Nothing proves that a run ends, or that it has enough memory. Some indexes and counts are checked
+at run time, and a failed check ends the program without a plan.
