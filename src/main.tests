@@ -55,6 +55,21 @@ test "input that can't be read is refused" with scenarios {
   })
 }
 
+const lone_cr = "a line has to end with LF or CR LF, and not with CR alone"
+
+test "a plan whose lines end with CR alone isn't taken for an empty day" with scenarios {
+  with_fixers(["power: 1"], () => {
+    expect run_command("fixers", input: "# Tuesday\n{day}".replace("\n", "\r"))
+      == refusal(2, "-: line 1: {lone_cr}")
+  })
+}
+
+test "a list whose lines end with CR alone doesn't lose its second fixer" with scenarios {
+  with_fixers(["power: 1 | night > approve\rcomms: missing"], () => {
+    expect run_command("fixers day") == refusal(2, "fixers: line 1: {lone_cr}")
+  })
+}
+
 const power = "power: 2 | run 09:00 > move run 11:00; propose in shadow"
 const comms = "comms: 1 | lab 16:00 > approve | run 11:00 > move lab 16:00; propose"
 const exercise = "exercise: 3 | run 11:00 > move run 09:00; propose too near lunch"
