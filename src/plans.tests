@@ -1,3 +1,6 @@
+import ./fixers
+import ./replies
+
 test "a plan is tidied, and keeps its details" {
   text = """
     # Tuesday
@@ -52,4 +55,38 @@ test "a plan has one text, which reads back as that plan" (rows: List<(Slot, Boo
   plan = Map.of_pairs(pairs)
   expect parse(format(plan)) == plan
   expect format(Map.of_pairs(pairs.reversed())) == format(plan)
+}
+
+// Checks that an editor's way of separating the lines can't change what they're taken to say.
+fn check_separator<T: Equal + Owned>(
+  lines: [Str],
+  separator: Str,
+  read: fn(Str) -> T fails BadLine,
+) {
+  meaning = read(lines.join("\n"))
+  at = each(1..lines.size)
+  found = read(lines[..at].join("\n") + separator + lines[at..].join("\n")) catch _ {
+    expect separator != "\n" and separator != "\r\n"
+    return
+  }
+
+  expect found == meaning
+}
+
+test "however its lines are separated, each kind of input is read in full or refused" {
+  separator = each("\n", "\r\n", "\r", "\n\r", "\r\r\n", "\r \r")
+  day: [Str] = [
+    "# Tuesday",
+    "run 09:00 10:00 movable",
+    "call 08:00 08:15 pinned",
+    "#lab 13:00 15:00 pinned",
+  ]
+  roster: [Str] = ["# By precedence", "power: ./power", "comms: ./comms", "#exercise: ./exercise"]
+  reply: [Str] = ["# Checked", "add bike 16:00 17:00", "drop run", "propose", "# Done"]
+  plan = parse(day.join("\n"))
+  match each("plan", "fixers", "reply") {
+    "plan" => check_separator(day, separator, parse)
+    "fixers" => check_separator(roster, separator, fixers.parse)
+    else => check_separator(reply, separator, text => replies.parse(plan, text))
+  }
 }
