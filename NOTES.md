@@ -20,6 +20,7 @@
 
 ## Other rules
 - Plans, lists of fixers and replies are UTF-8. Blank lines and lines that begin with `#` are skipped.
+- Their lines end with LF or CR LF. A CR with text on both sides of it is refused, even in a comment.
 - Fixers get the plan just as it would be printed: sorted by start and then by name, with single
   spaces and no comments. Two plans are the same version if that text is the same.
 - Fixers are expected to answer the same plan in the same way, so one repeat ends the run.

@@ -37,6 +37,7 @@ pub fn parse(text: Str) -> List<Fixer> {
 
   var roster = List<Fixer>()
   lines = text.lines()
+  plans.check_line_ends(lines)
   for index, line in lines {
     invariant are_listed(roster, lines[..index])
 

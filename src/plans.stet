@@ -30,6 +30,15 @@ pub BadLine is Shown {
   fn text(self) -> Text { "line {@number}: {@message}" }
 }
 
+// An editor shows what follows a lone CR as a new line, but here it would join the line before.
+pub fn check_line_ends(lines: [Str]) {
+  index = lines.find_where(line => line.trim().has('\r')) else return
+  fail BadLine {
+    number: index + 1,
+    message: "a line has to end with LF or CR LF, and not with CR alone",
+  }
+}
+
 pub fn is_blank_or_comment(line: Str) -> Bool {
   line.is_blank() or line.trim_start().starts_with("#")
 }
@@ -83,7 +92,9 @@ fn read_activity(edit plan: Plan, words: [Str]) {
 
 pub fn parse(text: Str) -> Plan {
   var plan: Plan = Map()
-  for index, line in text.lines() {
+  lines = text.lines()
+  check_line_ends(lines)
+  for index, line in lines {
     if is_blank_or_comment(line) { continue }
     read_activity(edit plan, line.words().list()) catch problem {
       fail BadLine { number: index + 1, message: problem.message }

@@ -119,6 +119,7 @@ pub fn parse(plan: Plan, text: Str) -> Reply {
 
   var draft = Draft {}
   lines = text.lines()
+  plans.check_line_ends(lines)
   for index, line in lines {
     invariant (draft.verdict is some(:approve)) == any done in lines[..index] { says_approve(done) }
     invariant if draft.verdict is some(:approve) {
