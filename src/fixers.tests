@@ -31,6 +31,14 @@ test "a list with a bad line, a repeated name or no fixers is refused" {
   expect parse("# none") fails BadLine { number: 2, message: "no fixer is listed" }
 }
 
+test "a byte-order mark doesn't bring back a fixer that's commented out, or hide a repeated name" {
+  line = each("#comms: ./comms", "power: ./other")
+  expect parse("power: ./power\n\u{feff}{line}") fails BadLine {
+    number: 2,
+    message: "a name can't begin with a byte-order mark",
+  }
+}
+
 test "fixers get the same plan at the same time, and their replies keep the declared order" {
   (power_delay, comms_delay) = each((2h, 3h), (3h, 2h), (3h, 3h))
   began = Clock.monotonic()
