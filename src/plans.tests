@@ -74,7 +74,9 @@ fn check_separator<T: Equal + Owned>(
 }
 
 test "however its lines are separated, each kind of input is read in full or refused" {
-  separator = each("\n", "\r\n", "\r", "\n\r", "\r\r\n", "\r \r")
+  // A byte-order mark comes between lines when two files are joined.
+  separator =
+    each("\n", "\r\n", "\r", "\n\r", "\r\r\n", "\r \r") + each("", "\u{feff}", "\u{feff} ")
   day: [Str] = [
     "# Tuesday",
     "run 09:00 10:00 movable",
