@@ -26,7 +26,7 @@
 - Fixers are expected to answer the same plan in the same way, so one repeat ends the run.
 - Names are one word, are case-sensitive and can't be used twice. There has to be at least one fixer.
 - An activity's name can't begin with `#` or a byte-order mark, since the printed plan wouldn't read
-  back. A mark at the very start of a file is skipped.
+  back. Nor can a fixer's name begin with a mark. One at the very start of an input is skipped.
 - A reply is bad if it moves or drops an unknown activity, adds one that exists, edits one twice or
   runs one past 24:00. That ends the run, whatever the fixer's precedence.
 - Moving an activity to where it already is holds it there against lower precedence. That's allowed

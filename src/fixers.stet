@@ -44,6 +44,12 @@ pub fn parse(text: Str) -> List<Fixer> {
     if plans.is_blank_or_comment(line) { continue }
     number = index + 1
     fixer = parse_fixer(line) else fail BadLine { number, message: "expected NAME: COMMAND" }
+
+    // Joining two files can put a mark here, where it would hide a # or a repeated name.
+    if fixer.name.starts_with("\u{feff}") {
+      fail BadLine { number, message: plans.Problem.mark_in_name.message }
+    }
+
     if roster.any(other => other.name == fixer.name) {
       fail BadLine { number, message: "there's already a fixer named {fixer.name}" }
     }
