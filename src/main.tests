@@ -95,6 +95,16 @@ test "a fight gives an account and no plan" with scenarios {
   })
 }
 
+test "an activity that a fixer adds as pinned is never moved" with scenarios {
+  docking = "docking: 1 | dock > approve | call > add dock 16:00 17:00 pinned; propose"
+  with_fixers([docking, "power: 1 | dock 16:00 > move dock 20:00; propose"], () => {
+    expect run_command("fixers day") == refusal(
+      3,
+      "round 1: docking gave a bad reply: line 1: only the planner can pin an activity: add dock 16:00 17:00 pinned",
+    )
+  })
+}
+
 test "a broken fixer stops the run, and its diagnostics are passed on" with scenarios {
   stderr = "[comms] no such command\nmediate: round 1: comms exited with code 127\n"
   with_fixers(["power: 1", "comms: missing"], () => {
