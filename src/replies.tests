@@ -95,3 +95,20 @@ test "whatever odd words a planner or a fixer gets into a plan, its text reads b
     expect plan.size == 2 and plans.parse(plans.format(plan)) == plan
   }
 }
+
+// A fixer may well write what follows `add` as it would a line of the plan.
+test "adding a line of a plan never gives it other times, or takes its pin away" (
+  slot: plans.Slot,
+  is_pinned: Bool,
+  watts: List<u8>,
+) {
+  details = watts.map(number => "watts={number}")
+  written = Map.of_pairs<Text, Activity>([("dock", Activity { slot, is_pinned, details })])
+  reply = read_reply("add {plans.format(written)}propose") catch _ {
+    expect is_pinned
+    return
+  }
+
+  added = merging.merge(Map(), [reply]).plan["dock"]
+  expect (added.slot, added.is_pinned) == (slot, is_pinned)
+}
