@@ -4,6 +4,9 @@
 - **When do two proposals conflict?** The spec doesn't say. Here they conflict when they want
   different things for the same activity. Two activities that end up at the same time don't
   conflict, since a crew works in parallel. Objecting to an overlap is a fixer's job.
+- **May a fixer pin an activity that it adds?** Here only the planner pins, and
+  `add NAME START END pinned` is a bad reply. If it were allowed, a fixer of low precedence could
+  add something that no other could move or drop.
 - **What if a fixer breaks?** The run stops without a plan, since that fixer hasn't approved one.
 - **What if the plans never repeat?** A fixer that keeps adding activities could go on forever, and
   so could one that hangs. The spec gives no limit, so there's none unless the planner asks for one.

@@ -13,6 +13,7 @@ table Problem     | message: Str {
   unknown_line    | "expected move, add, drop, propose or approve, with the words that it takes"
   unknown_name    | "the plan has no activity of that name"
   comment_as_name | "a name can't begin with #"
+  added_as_pinned | "only the planner can pin an activity"
   edited_twice    | "this reply has already edited that activity"
   approved_edits  | "a reply with edits has to end with propose"
   no_edits        | "a proposal needs an edit"
@@ -42,6 +43,9 @@ fn parse_edit(plan: Plan, words: [Str]) -> (Text, Edit) {
     ["add", name, start, end, ..] => {
       if name.starts_with("#") { fail Problem.comment_as_name }
       plans.check_new_name(plan, name)
+
+      // Here the word would only be a detail, so the activity would look pinned and still move.
+      if words.get(4) is some("pinned") { fail Problem.added_as_pinned }
       details = words[4..].map(word => copy word)
       (name, :place(Activity { slot: plans.parse_slot(start, end), details }))
     }
