@@ -33,3 +33,24 @@ creeper keeps undoing its own changes to run:
 seq -f 'fixer-%g: cmp -s - day && echo approve' 100 > fixers
 expect_exit 0 "$PROGRAM" fixers day
 cmp day out
+
+# Prints $1 bytes in all: a comment, and then an approval.
+cat > long.sh <<'END'
+printf '#'
+head -c $(($1 - 10)) /dev/zero | tr '\0' x
+printf '\napprove\n'
+END
+limit=$((16 * 1024 * 1024))
+
+echo "power: sh long.sh $limit; sh long.sh $limit >&2" > fixers
+expect_exit 0 "$PROGRAM" fixers day
+cmp day out
+
+# A fixer that's stuck in a loop which prints is stopped at the limit, before it fills the memory.
+for stream in 1 2; do
+  echo "power: sh long.sh $((limit + 1)) >&$stream; sleep 60" > fixers
+  expect_exit 3 "$PROGRAM" --timeout 30s fixers day
+  expect_text out ''
+  tail -n 1 err > last
+  expect_text last 'mediate: round 1: power printed more than 16 MiB'
+done
