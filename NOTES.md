@@ -10,6 +10,9 @@
 - **What if a fixer breaks?** The run stops without a plan, since that fixer hasn't approved one.
 - **What if the plans never repeat?** A fixer that keeps adding activities could go on forever, and
   so could one that hangs. The spec gives no limit, so there's none unless the planner asks for one.
+- **How much may a fixer print?** The spec gives no limit, but a loop that prints takes a gigabyte
+  a second. Here a fixer fails if it prints more than 16 MiB to standard output, or to standard
+  error, in one round. That's about 700,000 edits.
 
 ## Rules that always hold
 1. A plan is accepted only when every fixer has approved that exact version.

@@ -13,6 +13,10 @@ pub data Broken { complaints: List<Text> }
 // How long a fixer's processes get to end by themselves before they're killed.
 pub const grace = 1s
 
+// How much a fixer may print to each stream in one round. A loop that prints would otherwise fill
+// the memory within seconds.
+const max_output_mib = 16
+
 // Whether these are the fixers on these lines, one for each and in order.
 spec fn are_listed(roster: [Fixer], lines: [Str]) -> Bool {
   entries = lines.filter(line => not plans.is_blank_or_comment(line))
@@ -83,7 +87,9 @@ fn Fixer.run(self, plan_text: Str, timeout: Duration) -> exec.RunResult {
   // In a tree, nothing that the fixer started can outlive its turn and disturb a later round.
   options = exec.Start { group: :tree(grace), input_permit: exec.any_input() }
   command = exec.any_program("/bin/sh", ["-c", "--", @command])
-  exec.run(command, options, timeout, input: plan_text.bytes) catch e { e.result }
+  exec.run(command, options, timeout, max_output_mib << 20, input: plan_text.bytes) catch e {
+    e.result
+  }
 }
 
 data NoReply { why: Text }
@@ -96,7 +102,7 @@ fn why_unfinished(outcome: exec.RunResult) -> Text? {
     :killed(signal) => "was killed by signal {signal}"
     :timed_out => "ran out of time"
     :needs_terminal => "tried to use the terminal"
-    :too_large => "printed too much"
+    :too_large => "printed more than {max_output_mib} MiB"
     :canceled => "was interrupted"
     :not_runnable => "couldn't be started"
     :failed(cause) => "couldn't be run: {cause}"
