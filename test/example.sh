@@ -26,3 +26,9 @@ brunch 10:30 11:00 pinned crew=all kind=meal
 furnace 11:00 12:30 movable crew=ben power=high
 treadmill 12:00 13:00 movable crew=ana power=high kind=exercise
 school-call 15:10 15:30 movable crew=ben link=video'
+
+# Exercise that starts with a meal is moved, even if its name puts it first in the plan.
+printf '%s\n' 'bike 12:00 13:00 movable kind=exercise' 'lunch 12:00 13:00 pinned kind=meal' > tie
+expect_exit 0 "$PROGRAM" example/fixers.txt tie
+expect_text out 'bike 11:00 12:00 movable kind=exercise
+lunch 12:00 13:00 pinned kind=meal'
