@@ -32,3 +32,23 @@ printf '%s\n' 'bike 12:00 13:00 movable kind=exercise' 'lunch 12:00 13:00 pinned
 expect_exit 0 "$PROGRAM" example/fixers.txt tie
 expect_text out 'bike 11:00 12:00 movable kind=exercise
 lunch 12:00 13:00 pinned kind=meal'
+
+# Wherever exercise starts, it's accepted only clear of each meal and the hour after it. One meal
+# leaves no room before it, and one is inside another.
+cat > meals <<'END'
+early 00:30 01:00 pinned kind=meal
+lunch 12:00 14:00 pinned kind=meal
+snack 12:30 12:45 pinned kind=meal
+END
+cp meals busy
+for hour in $(seq -w 0 22); do
+  for minute in 00 30; do
+    for name in bike treadmill; do
+      echo "$name-$hour$minute $hour:$minute $hour:59 movable kind=exercise"
+    done
+  done
+done >> busy
+expect_exit 0 "$PROGRAM" example/fixers.txt busy
+[ "$(wc -l < out)" = "$(wc -l < busy)" ]
+awk '/exercise/ && ($2 >= "00:30" && $2 < "02:00" || $2 >= "12:00" && $2 < "15:00")' out > too-soon
+expect_text too-soon ''
