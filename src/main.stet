@@ -17,6 +17,15 @@ claim before io.write_stdout(bytes) {
     and every fixer in roster { fixers.has_approved(fixer, bytes) }
 }
 
+// The list of fixers and the plan are each parsed from all that was read.
+claim before fixers.parse(text) {
+  last io.Reader.read_all returned bytes and text.bytes == bytes
+}
+
+claim before plans.parse(text) {
+  last io.Reader.read_all returned bytes and text.bytes == bytes
+}
+
 // Nothing else goes to standard output, apart from the text of --help.
 claim never uses Stdout except [io.write_stdout, cli.read, cli.report]
 
@@ -52,11 +61,7 @@ fn read_input<T: Owned>(file: Path?, name: Str, parse: fn(Str) -> T fails plans.
   }
 
   text = bytes.utf8() else fail Failure { exit: :bad_input, message: "{name}: it isn't UTF-8" }
-
-  // Some editors begin a file with a byte-order mark, which would join the first name.
-  parse(text.trim_prefix("\u{feff}")) catch e {
-    fail Failure { exit: :bad_input, message: "{name}: {e}" }
-  }
+  parse(text) catch e { fail Failure { exit: :bad_input, message: "{name}: {e}" } }
 }
 
 // Whether the fixers have answered this version.
@@ -164,6 +169,11 @@ fn circulate(roster: [Fixer], first_plan: Plan, options: Options) -> Plan {
 }
 
 fn run(options: Options) {
+  // The rounds begin with the planner's plan, so its pins are the ones that are kept.
+  claim before circulate(_, plan, _) {
+    last plans.parse returned parsed and identical(plan, parsed)
+  }
+
   // What's printed is the accepted plan.
   claim before io.write_stdout(bytes) {
     last circulate returned agreed and bytes == plans.format(agreed).bytes

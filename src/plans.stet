@@ -75,7 +75,11 @@ pub fn check_new_name(plan: Plan, name: Str) {
   if plan.has(name) { fail Problem.name_taken }
 }
 
-fn read_activity(edit plan: Plan, words: [Str]) {
+fn parse_activity(words: [Str]) -> (Text, Activity) {
+  claim if succeeds {
+    words.size >= 4 and result.0 == words[0] and result.1.is_pinned == (words[3] == "pinned")
+  }
+
   [name, start, end, status, ..] = words else fail Problem.too_few_words
 
   // The word is required either way, so that a misspelling can't unpin an activity.
@@ -85,18 +89,45 @@ fn read_activity(edit plan: Plan, words: [Str]) {
     else => fail Problem.bad_status
   }
 
-  check_new_name(plan, name)
   details = words[4..].map(word => copy word)
-  plan[name] = Activity { slot: parse_slot(start, end), is_pinned, details }
+  (name, Activity { slot: parse_slot(start, end), is_pinned, details })
+}
+
+spec fn describes(line: Str, name: Text, activity: Activity) -> Bool {
+  not is_blank_or_comment(line)
+    and parse_activity(line.words().list()) returns (its_name, its_activity)
+    and its_name == name
+    and its_activity == activity
+}
+
+// Whether the plan has the activity on each of these lines, and no other.
+spec fn is_written_on(plan: Plan, lines: [Str]) -> Bool {
+  (every line in lines {
+    is_blank_or_comment(line)
+      or (parse_activity(line.words().list()) returns (name, activity)
+        and plan.get(name) == activity)
+  })
+    and every name, activity in plan {
+      any line in lines { describes(line, name, activity) }
+    }
 }
 
 pub fn parse(text: Str) -> Plan {
+  // No activity is lost, replaced or made up.
+  claim if succeeds { is_written_on(result, text.lines()) }
+
   var plan: Plan = Map()
   lines = text.lines()
   check_line_ends(lines)
   for index, line in lines {
+    invariant is_written_on(plan, lines[..index])
+
     if is_blank_or_comment(line) { continue }
-    read_activity(edit plan, line.words().list()) catch problem {
+    {
+      (name, activity) = parse_activity(line.words().list())
+      check_new_name(plan, name)
+      plan[name] = activity
+    } catch problem {
       fail BadLine { number: index + 1, message: problem.message }
     }
   }
