@@ -120,6 +120,13 @@ fn read_reply(plan: Plan, outcome: exec.RunResult) -> Reply {
   claim if succeeds { outcome.status is :exited(0) and outcome.complete }
   claim if succeeds { (result is :approve) == is_approving(outcome) }
 
+  // The reply is what all of the output says, so the claims of replies.parse hold of it.
+  claim if succeeds {
+    outcome.unchecked_output.utf8() is some(printed)
+      and replies.parse(plan, printed) returns reply
+      and identical(reply, result)
+  }
+
   if why_unfinished(outcome) is some(why) { fail NoReply { why } }
   text = outcome.unchecked_output.utf8() else fail NoReply { why: "gave a reply that isn't UTF-8" }
   replies.parse(plan, text) catch e { fail NoReply { why: "gave a bad reply: {e}" } }

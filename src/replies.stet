@@ -63,6 +63,19 @@ spec fn has_edit(edits: Map<Text, Edit>, plan: Plan, words: [Str]) -> Bool {
   parse_edit(plan, words) returns (name, change) and edits.get(name) == change
 }
 
+spec fn asks_for(words: [Str], plan: Plan, name: Text, change: Edit) -> Bool {
+  parse_edit(plan, words) returns (its_name, its_change)
+    and its_name == name
+    and its_change == change
+}
+
+// Whether each of these edits is on one of these lines.
+spec fn are_written_on(edits: Map<Text, Edit>, plan: Plan, lines: [Str]) -> Bool {
+  every name, change in edits {
+    any line in lines { asks_for(line.words().list(), plan, name, change) }
+  }
+}
+
 // A reply that's still being read.
 type Draft { edits: Map<Text, Edit> = Map(), verdict: Reply? = none }
 
@@ -75,6 +88,10 @@ fn Draft.read_line(edit self, plan: Plan, words: [Str]) {
 
   claim every name, change in old @edits { @edits.get(name) == change }
   claim if succeeds and is_edit(words) { has_edit(@edits, plan, words) }
+  claim every name, change in @edits {
+    (old @edits).get(name) == change or asks_for(words, plan, name, change)
+  }
+
   claim if succeeds and @verdict is some(:propose(proposal)) { identical(proposal.edits, @edits) }
 
   if @verdict is not none { fail Problem.after_verdict }
@@ -121,6 +138,11 @@ pub fn parse(plan: Plan, text: Str) -> Reply {
     }
   }
 
+  // Nor does the proposal have an edit that the fixer didn't ask for.
+  claim if succeeds and result is :propose(proposal) {
+    are_written_on(proposal.edits, plan, text.lines())
+  }
+
   var draft = Draft {}
   lines = text.lines()
   plans.check_line_ends(lines)
@@ -143,6 +165,8 @@ pub fn parse(plan: Plan, text: Str) -> Reply {
         has_edit(draft.edits, plan, done.words().list())
       }
     }
+
+    invariant are_written_on(draft.edits, plan, lines[..index])
 
     if plans.is_blank_or_comment(line) { continue }
     draft.read_line(plan, line.words().list()) catch e {
