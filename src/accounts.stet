@@ -212,6 +212,9 @@ fn summary(cycle: Cycle) -> Text {
 
 // `fixers` are the fixers' names, in order of precedence.
 pub fn describe_cycle(cycle: Cycle, fixers: [Text]) -> Text {
+  // The fights that are put into words are this cycle's, among these fixers.
+  claim before describe_fights(told) { identical(told, find_fights(cycle, fixers)) }
+
   var lines: List<Text> = ["no agreement: {summary(cycle)}"]
   fights = find_fights(cycle, fixers)
   lines.append(describe_fights(fights))

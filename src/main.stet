@@ -117,6 +117,12 @@ fn circulate(roster: [Fixer], first_plan: Plan, options: Options) -> Plan {
       and every index in 0..cycle.rounds.size { took_place(cycle.path[index], cycle.rounds[index]) }
   }
 
+  // Each fixer goes by its own name in the account.
+  claim before accounts.describe_cycle(_, labels) {
+    labels.size == roster.size
+      and every rank in 0..roster.size { labels[rank] == roster[rank].name }
+  }
+
   // The run ends without a plan for just these three reasons.
   claim if fails Failure { exit, message } {
     match exit {
