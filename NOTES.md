@@ -10,6 +10,10 @@
 - **What if a fixer breaks?** The run stops without a plan, since that fixer hasn't approved one.
 - **What if the plans never repeat?** A fixer that keeps adding activities could go on forever, and
   so could one that hangs. The spec gives no limit, so there's none unless the planner asks for one.
+  Every version is kept, so memory grows too: 4,000 rounds that each add an activity take 240 MB.
+- **Is an empty plan a mistake?** Here it's circulated like any other. So if the command that pipes
+  the plan in dies before it prints, an empty day may be accepted. Refusing it would stop that, but
+  fixers could then no longer build a day from nothing.
 - **How much may a fixer print?** The spec gives no limit, but a loop that prints takes a gigabyte
   a second. Here a fixer fails if it prints more than 16 MiB to standard output, or to standard
   error, in one round. That's about 700,000 edits.
@@ -26,7 +30,7 @@
 
 ## Other rules
 - Plans, lists of fixers and replies are UTF-8. Blank lines and lines that begin with `#` are skipped.
-- Their lines end with LF or CR LF. A CR with text on both sides of it is refused, even in a comment.
+- Their lines end with LF or CR LF. A CR with text on both sides is refused, even in a comment.
 - Fixers get the plan just as it would be printed: sorted by start and then by name, with single
   spaces and no comments. Two plans are the same version if that text is the same.
 - Fixers are expected to answer the same plan in the same way, so one repeat ends the run.
@@ -40,6 +44,9 @@
 - A round waits for every fixer, even after one has failed. What they wrote to standard error is
   then passed on in order of precedence, with `[NAME]` before each line.
 - The last round that `--max-rounds` allows can still accept a plan, or end with an account.
+- A fixer that reads from the terminal, as to ask for a password, counts as failed.
+- All the fixers run at once, with about seven open files each. Any that the system's hard limit has
+  no room for count as failed. A limit of 1,024 has room for about 140.
 - A process that a fixer leaves running is killed after a second, and that fixer counts as failed.
 - At a timeout, SIGINT, SIGTERM or SIGHUP, fixers get SIGTERM, and SIGKILL a second later. One that's
   still being sent the plan is killed at once. After a signal, the program ends by that signal.

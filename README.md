@@ -53,20 +53,22 @@ Only an accepted plan goes to standard output. Everything else goes to standard 
 | 0 | Every fixer approved the plan that was printed. |
 | 1 | An earlier plan came around again. |
 | 2 | The command line, the plan or the list of fixers is wrong. |
-| 3 | A fixer failed, ran out of time or gave a bad reply. |
+| 3 | A fixer failed, ran out of time, printed more than 16 MiB or gave a bad reply. |
 | 4 | `--max-rounds` was reached. |
 | 5 | The accepted plan couldn't be written. |
 
 ## What's proved, and what's tested
 
 These are proved, for any plan and whatever the fixers print:
+- **Reading.** The first round's plan has the activity on each line of the plan that was read, and
+  no other. One is pinned just when its fourth word is `pinned`. No fixer is lost from the list.
 - **Approval.** The bytes that are printed were given to the command of every fixer in the list.
   Each exited with 0, having printed `approve` and nothing else but blank lines and comments. A plan
   is accepted in the first round in which all the replies are read as approvals.
 - **Order.** Each reply is read from its own fixer's output, and takes that fixer's place in the
   list, whenever it arrived.
-- **Whole proposals.** Every edit in a reply is in its proposal. Every edit of an applied proposal
-  is in the next plan that's circulated, and nothing else in it changes.
+- **Whole proposals.** A proposal has every edit that its fixer printed, and no other. Every edit of
+  an applied proposal is in the next plan that's circulated, and nothing else in it changes.
 - **Precedence.** A proposal is applied exactly when neither a pin nor an applied proposal of higher
   precedence is in its way.
 - **Pins.** Pinned activities are unchanged in every plan that's circulated or accepted.
@@ -78,7 +80,8 @@ These are proved, for any plan and whatever the fixers print:
 
 The proofs stop here, and the rest is only tested:
 - **Text.** The proofs take as given what one line of a plan, a reply or the list of fixers means,
-  which lines are comments, and how a plan is written out. That includes which activities are pinned.
+  which lines are comments, and how a plan is written out. Opening the right files, and refusing a
+  stray CR or byte-order mark, are tested too.
 - **Versions.** A version is a plan's text. That two plans with the same text have the same
   activities is tested, by reading printed plans back. The proof about fights assumes it.
 - **The account's words.** That covers turning the fights into lines, the round numbers in those
@@ -88,8 +91,8 @@ The proofs stop here, and the rest is only tested:
   print the same. Their three fixers move, resize, add and drop three activities, break in five
   ways and meet `--max-rounds`. It's these tests that show that a good reply isn't refused.
 - **Processes.** The proofs end at the call that runs a command. The scripts in test/ try real
-  pipes, stray processes, replies that aren't UTF-8, a timeout and all three signals. They stop a
-  fixer both while it's being sent the plan and afterward.
+  pipes, stray processes, replies that aren't UTF-8, the limit on output, a timeout and all three
+  signals. They stop a fixer both while it's being sent the plan and afterward.
 
 Nothing proves that a run ends, or that it has enough memory. Some indexes and counts are checked
 at run time, and a failed check ends the program without a plan.
