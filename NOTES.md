@@ -1,32 +1,22 @@
 # Notes
 
 ## Open questions
-- **When do two proposals conflict?** The spec doesn't say. Here they conflict when they want
-  different things for the same activity. Two activities that end up at the same time don't
-  conflict, since a crew works in parallel. Objecting to an overlap is a fixer's job.
-- **May a fixer pin an activity that it adds?** Here only the planner pins, and
-  `add NAME START END pinned` is a bad reply. If it were allowed, a fixer of low precedence could
-  add something that no other could move or drop.
-- **What if a fixer breaks?** The run stops without a plan, since that fixer hasn't approved one.
-- **What if the plans never repeat?** A fixer that keeps adding activities could go on forever, and
-  so could one that hangs. The spec gives no limit, so there's none unless the planner asks for one.
-  Every version is kept, so memory grows too: 4,000 rounds that each add an activity take 240 MB.
-- **Is an empty plan a mistake?** Here it's circulated like any other. So if the command that pipes
-  the plan in dies before it prints, an empty day may be accepted. Refusing it would stop that, but
-  fixers could then no longer build a day from nothing.
-- **How much may a fixer print?** The spec gives no limit, but a loop that prints takes a gigabyte
-  a second. Here a fixer fails if it prints more than 16 MiB to standard output, or to standard
-  error, in one round. That's about 700,000 edits.
+None.
 
 ## Rules that always hold
 1. A plan is accepted only when every fixer has approved that exact version.
 2. A fixer's proposal is applied whole or left out.
 3. Pinned activities never move.
-4. A proposal is left out only for a pinned activity, or for a conflict with a proposal of higher
-   precedence that was applied.
+4. A proposal is left out only for a fit that has no room, for a pinned activity, or for a conflict
+   with a proposal of higher precedence that was applied.
 5. The order in which replies arrive never changes the outcome.
 6. The run stops as soon as an earlier plan comes around again, and names just the activities and
    the fixers that keep it going around.
+7. An accepted plan breaks no limit that a fixer gave in approving it.
+8. A fit keeps the limits of its own fixer and of every higher one. It keeps all of each lower
+   fixer's too, in order of precedence, if some time would still be left, and otherwise none of that
+   fixer's. Of the starts that are left it gives the nearest, or the earlier of two.
+9. There's "no room" only when no start keeps the limits that must be kept.
 
 ## Other rules
 - Plans, lists of fixers and replies are UTF-8. Blank lines and lines that begin with `#` are skipped.
@@ -37,10 +27,19 @@
 - Names are one word, are case-sensitive and can't be used twice. There has to be at least one fixer.
 - An activity's name can't begin with `#` or a byte-order mark, since the printed plan wouldn't read
   back. Nor can a fixer's name begin with a mark. One at the very start of an input is skipped.
-- A reply is bad if it moves or drops an unknown activity, adds one that exists, edits one twice or
-  runs one past 24:00. That ends the run, whatever the fixer's precedence.
-- Moving an activity to where it already is holds it there against lower precedence. That's allowed
-  for a pinned activity, and is never an approval.
+- An empty plan is circulated like any other.
+- A reply is bad if it moves, fits or drops an unknown activity, adds one that exists, edits one
+  twice or runs one past 24:00. Only the planner pins, so `add NAME START END pinned` is bad too.
+- A reply is also bad if a limit names an activity that wasn't in the plan that was sent, if its
+  times couldn't be an activity's, or if the reply approves a plan that breaks it.
+- A bad reply or a broken fixer ends the run without a plan, whatever the fixer's precedence.
+- Proposals conflict when they want different things for the same activity. Two activities at the
+  same time don't conflict. Objecting to an overlap is a fixer's job.
+- A limit lasts for its round, counts even if its fixer's proposal is left out, and only steers fits.
+- Moving or fitting an activity to where it already is holds it there against lower precedence.
+  That's allowed for a pinned activity, and is never an approval.
+- Every version is kept, so memory grows with the rounds: 4,000 that each add an activity take 240 MB.
+- The 16 MiB that a fixer may print is for each round, and for each of its two streams.
 - A round waits for every fixer, even after one has failed. What they wrote to standard error is
   then passed on in order of precedence, with `[NAME]` before each line.
 - The last round that `--max-rounds` allows can still accept a plan, or end with an account.
@@ -52,3 +51,7 @@
   still being sent the plan is killed at once. After a signal, the program ends by that signal.
 - An account gives each fixer's first change to an activity, and counts the rest. If the same fixers
   fight over more than three activities, the others are only named.
+- "No room" is told ahead of a pin or a conflict, for the proposal's first fit that has none. It
+  gives each fixer's first five periods, in the order that they were printed, and counts the rest.
+- If a fixer finds no room for an activity in several rounds of a cycle, against the same fixers,
+  that's told once, with the periods of the first of those rounds.
