@@ -226,7 +226,7 @@ pub fn describe_cycle(cycle: Cycle, fixers: [Text]) -> Text {
 pub fn describe_giving_up(round: Int, answers: [Reply], fixers: [Text]) -> Text {
   var objectors = List<Text>()
   for rank, answer in answers {
-    if answer is not :approve { objectors.push(fixers[rank]) }
+    if answer.verdict is not :approve { objectors.push(fixers[rank]) }
   }
 
   "gave up after round {round}, with {list_in_words(objectors)} still objecting"

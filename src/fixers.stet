@@ -118,7 +118,7 @@ spec fn is_approving(outcome: exec.RunResult) -> Bool {
 
 fn read_reply(plan: Plan, outcome: exec.RunResult) -> Reply {
   claim if succeeds { outcome.status is :exited(0) and outcome.complete }
-  claim if succeeds { (result is :approve) == is_approving(outcome) }
+  claim if succeeds { (result.verdict is :approve) == is_approving(outcome) }
 
   // The reply is what all of the output says, so the claims of replies.parse hold of it.
   claim if succeeds {
@@ -157,7 +157,7 @@ pub fn ask_all(roster: [Fixer], plan: Plan, timeout: Duration = forever) -> List
 
   claim if succeeds {
     every rank in 0..roster.size {
-      if result[rank] is :approve { has_approved(roster[rank], plans.format(plan).bytes) }
+      if result[rank].verdict is :approve { has_approved(roster[rank], plans.format(plan).bytes) }
     }
   }
 
@@ -175,7 +175,7 @@ pub fn ask_all(roster: [Fixer], plan: Plan, timeout: Duration = forever) -> List
   for rank, outcome in outcomes {
     invariant if complaints.is_empty() {
       every done in 0..rank {
-        if answers.get(done) is some(:approve) { is_approving(outcomes[done]) }
+        if answers.get(done)?.verdict is some(:approve) { is_approving(outcomes[done]) }
       }
     }
 

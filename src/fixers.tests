@@ -43,7 +43,7 @@ test "fixers get the same plan at the same time, and their replies keep the decl
   (power_delay, comms_delay) = each((2h, 3h), (3h, 2h), (3h, 3h))
   began = Clock.monotonic()
   answers = ask(replying("drop run\npropose", power_delay), replying("approve", comms_delay))
-  expect answers is [:propose(_), :approve]
+  expect answers.map(answer => answer.verdict) is [:propose(_), :approve]
   expect Exec.stdin_of(0) == day and Exec.stdin_of(1) == day
   expect Clock.monotonic() - began < 3h + 1s
 }

@@ -90,7 +90,7 @@ fn circulate(roster: [Fixer], first_plan: Plan, options: Options) -> Plan {
       and asked == roster
       and identical(plan, result)
       and answers.size == roster.size
-      and every answer in answers { answer is :approve }
+      and every answer in answers { answer.verdict is :approve }
   }
 
   claim if succeeds {
@@ -136,7 +136,7 @@ fn circulate(roster: [Fixer], first_plan: Plan, options: Options) -> Plan {
   // Once all have approved a plan, it's accepted.
   claim if fails {
     every fixers.ask_all(_, _, _) returned answers {
-      any answer in answers { answer is not :approve }
+      any answer in answers { answer.verdict is not :approve }
     }
   }
 

@@ -30,14 +30,15 @@ spec fn disagree_on(ours: Proposal, theirs: Proposal, name: Text) -> Bool {
 // Whether `ruling` is the right one for `reply`, after the rulings of higher precedence.
 spec fn is_fair(ruling: Ruling, reply: Reply, plan: Plan, earlier: [Ruling]) -> Bool {
   match ruling {
-    :approved => reply is :approve
-    :applied(ours) => reply == :propose(ours) and every name, _ in ours.edits {
+    :approved => reply.verdict is :approve
+    :applied(ours) => reply.verdict == :propose(ours) and every name, _ in ours.edits {
       not disturbs_pin(ours, plan, name) and every other in earlier {
         not (other is :applied(theirs) and disagree_on(ours, theirs, name))
       }
     }
-    :left_out(ours, :pinned(name)) => reply == :propose(ours) and disturbs_pin(ours, plan, name)
-    :left_out(ours, :outranked(winner, name)) => reply == :propose(ours)
+    :left_out(ours, :pinned(name)) =>
+      reply.verdict == :propose(ours) and disturbs_pin(ours, plan, name)
+    :left_out(ours, :outranked(winner, name)) => reply.verdict == :propose(ours)
       and earlier.get(winner) is some(:applied(theirs))
       and disagree_on(ours, theirs, name)
   }
@@ -69,7 +70,7 @@ pub spec fn leads_to(before: Plan, rulings: [Ruling], after: Plan) -> Bool {
 fn rule_on(reply: Reply, plan: Plan, earlier: [Ruling]) -> Ruling {
   claim is_fair(result, reply, plan, earlier)
 
-  :propose(proposal) = reply else return :approved
+  :propose(proposal) = reply.verdict else return :approved
   for name, change in proposal.edits {
     if plan.get(name) is some(activity) and activity.is_pinned and change.wanted() != activity {
       return :left_out(proposal, :pinned(name))

@@ -49,3 +49,9 @@ test "moving an activity to where it is holds it there, and is allowed for a pin
   expect merge_texts(["move call 08:00\nmove run 09:00\npropose", "move run 11:00\npropose"])
     == (day, [none, :outranked(0, "run")])
 }
+
+test "a limit never blocks a move or a drop" {
+  limits = "avoid run 11:00 24:00\navoid lab 00:00 13:00\n"
+  expect merge_texts(["{limits}approve", "{limits}move run 11:00\ndrop lab\npropose"])
+    == ("{call}run 11:00 12:00 movable\n", [none, none])
+}

@@ -51,7 +51,7 @@ pub fn Negotiation.new(take plan: Plan) -> Negotiation {
 // Takes the replies to the current plan, in order of precedence. Returns none if there's a new plan
 // to circulate.
 pub fn Negotiation.hear(edit self, answers: [Reply]) -> Ending? {
-  claim (result is some(:accepted(_))) == every answer in answers { answer is :approve }
+  claim (result is some(:accepted(_))) == every answer in answers { answer.verdict is :approve }
   claim if result is some(:accepted(plan)) { identical(plan, old @plan) }
   claim result is some(:accepted(_)) or identical(@plan, merging.merge(old @plan, answers).plan)
   claim merging.keeps_pins(old @plan, @plan)
@@ -74,7 +74,7 @@ pub fn Negotiation.hear(edit self, answers: [Reply]) -> Ending? {
   merged = merging.merge(@plan, answers)
   @seen[plans.format(@plan)] = @rounds.size
   @rounds.push(merged.rulings)
-  if answers.all(answer => answer is :approve) {
+  if answers.all(answer => answer.verdict is :approve) {
     @path = proof_only(@path + [@plan])
     return :accepted(copy @plan)
   }

@@ -69,6 +69,9 @@ pub fn Slot.moved_to(self, start: Minute) -> Slot {
   Slot { start, end }
 }
 
+// Slots that only touch don't overlap.
+pub fn Slot.overlaps(self, other: Slot) -> Bool { @start < other.end and other.start < @end }
+
 pub fn check_new_name(plan: Plan, name: Str) {
   // If this activity came first in the printed plan, a reader would drop the mark from its name.
   if name.starts_with("\u{feff}") { fail Problem.mark_in_name }

@@ -1,5 +1,5 @@
-// What a fixer says about a plan: any edits, one on each line, and then its verdict.
-import ./plans { Activity, BadLine, Plan }
+// What a fixer says about a plan: any limits and edits, one on each line, and then its verdict.
+import ./plans { Activity, BadLine, Plan, Slot }
 
 // What a fixer wants to become of one activity.
 pub type Edit = place(Activity) | drop
@@ -7,10 +7,15 @@ pub type Edit = place(Activity) | drop
 // The edits are keyed by the activity's name.
 pub data Proposal { edits: Map<Text, Edit>, reason: Text = "" }
 
-pub type Reply = approve | propose(Proposal)
+pub type Verdict = approve | propose(Proposal)
+
+// The periods that no part of an activity may lie in, by the activity's name.
+pub type Limits = Map<Text, List<Slot>>
+
+pub data Reply { verdict: Verdict, limits: Limits = Map() }
 
 table Problem     | message: Str {
-  unknown_line    | "expected move, add, drop, propose or approve, with the words that it takes"
+  unknown_line    | "expected move, add, drop, avoid, propose or approve, with the words that it takes"
   unknown_name    | "the plan has no activity of that name"
   comment_as_name | "a name can't begin with #"
   added_as_pinned | "only the planner can pin an activity"
@@ -20,6 +25,9 @@ table Problem     | message: Str {
   no_verdict      | "the reply ended without approve or propose"
   after_verdict   | "nothing can follow approve or propose"
 }
+
+// A limit that the plan breaks, in a reply that approves it.
+data BrokenLimit { name: Text, period: Slot }
 
 // The activity as a plan has it once this edit is made.
 pub fn Edit.wanted(self) -> Activity? {
@@ -57,6 +65,23 @@ fn parse_edit(plan: Plan, words: [Str]) -> (Text, Edit) {
   }
 }
 
+fn parse_limit(plan: Plan, words: [Str]) -> (Text, Slot) {
+  ["avoid", name, from, to] = words else fail Problem.unknown_line
+  if not plan.has(name) { fail Problem.unknown_name }
+  (name, plans.parse_slot(from, to))
+}
+
+fn check_limits(plan: Plan, limits: Limits) {
+  for name, periods in limits {
+    slot = find(plan, name).slot
+    if periods.first_where(period => period.overlaps(slot)) is some(period) {
+      fail BrokenLimit { name, period }
+    }
+  }
+}
+
+spec fn is_limit(words: [Str]) -> Bool { words.first() is some("avoid") }
+
 spec fn is_edit(words: [Str]) -> Bool { words.first() is some("move" | "add" | "drop") }
 
 spec fn has_edit(edits: Map<Text, Edit>, plan: Plan, words: [Str]) -> Bool {
@@ -77,12 +102,12 @@ spec fn are_written_on(edits: Map<Text, Edit>, plan: Plan, lines: [Str]) -> Bool
 }
 
 // A reply that's still being read.
-type Draft { edits: Map<Text, Edit> = Map(), verdict: Reply? = none }
+type Draft { edits: Map<Text, Edit> = Map(), limits: Limits = Map(), verdict: Verdict? = none }
 
 fn Draft.read_line(edit self, plan: Plan, words: [Str]) {
   claim if succeeds { old @verdict is none }
   claim if succeeds { (@verdict is some(:approve)) == (words == ["approve"]) }
-  claim if succeeds {
+  claim if succeeds and not is_limit(words) {
     if @verdict is some(:approve) { (old @edits).is_empty() } else { not @edits.is_empty() }
   }
 
@@ -98,11 +123,16 @@ fn Draft.read_line(edit self, plan: Plan, words: [Str]) {
   match words {
     ["approve"] => {
       if not @edits.is_empty() { fail Problem.approved_edits }
+      check_limits(plan, @limits)
       @verdict = :approve
     }
     ["propose", ..] => {
       if @edits.is_empty() { fail Problem.no_edits }
       @verdict = :propose(Proposal { edits: @edits, reason: words[1..].join(" ") })
+    }
+    ["avoid", ..] => {
+      (name, period) = parse_limit(plan, words)
+      @limits.get_or_insert(name, []).push(period)
     }
     else => {
       (name, change) = parse_edit(plan, words)
@@ -112,11 +142,15 @@ fn Draft.read_line(edit self, plan: Plan, words: [Str]) {
   }
 }
 
-// Whether `text` says approve, and apart from comments nothing else.
+// Whether `text` says approve, and apart from comments and limits nothing else.
 pub spec fn is_approval(text: Str) -> Bool {
   opaque
   (any line in text.lines() { says_approve(line) })
-    and every line in text.lines() { plans.is_blank_or_comment(line) or says_approve(line) }
+    and every line in text.lines() { is_comment_or_limit(line) or says_approve(line) }
+}
+
+spec fn is_comment_or_limit(line: Str) -> Bool {
+  plans.is_blank_or_comment(line) or is_limit(line.words().list())
 }
 
 spec fn says_approve(line: Str) -> Bool {
@@ -127,10 +161,10 @@ spec fn says_approve(line: Str) -> Bool {
 // pipeline dies, can't pass for an approval or for a smaller proposal.
 pub fn parse(plan: Plan, text: Str) -> Reply {
   // Nothing else passes for an approval, and an approval is never read as a proposal.
-  claim if succeeds { (result is :approve) == is_approval(text) }
+  claim if succeeds { (result.verdict is :approve) == is_approval(text) }
 
   // No edit is lost on the way from the reply to the proposal.
-  claim if succeeds and result is :propose(proposal) {
+  claim if succeeds and result.verdict is :propose(proposal) {
     every line in text.lines() {
       if not plans.is_blank_or_comment(line) and is_edit(line.words().list()) {
         has_edit(proposal.edits, plan, line.words().list())
@@ -139,7 +173,7 @@ pub fn parse(plan: Plan, text: Str) -> Reply {
   }
 
   // Nor does the proposal have an edit that the fixer didn't ask for.
-  claim if succeeds and result is :propose(proposal) {
+  claim if succeeds and result.verdict is :propose(proposal) {
     are_written_on(proposal.edits, plan, text.lines())
   }
 
@@ -149,11 +183,11 @@ pub fn parse(plan: Plan, text: Str) -> Reply {
   for index, line in lines {
     invariant (draft.verdict is some(:approve)) == any done in lines[..index] { says_approve(done) }
     invariant if draft.verdict is some(:approve) {
-      every done in lines[..index] { plans.is_blank_or_comment(done) or says_approve(done) }
+      every done in lines[..index] { is_comment_or_limit(done) or says_approve(done) }
     }
 
     invariant if draft.verdict is none and draft.edits.is_empty() {
-      every done in lines[..index] { plans.is_blank_or_comment(done) }
+      every done in lines[..index] { is_comment_or_limit(done) }
     }
 
     invariant if draft.verdict is some(:propose(proposal)) {
@@ -173,11 +207,14 @@ pub fn parse(plan: Plan, text: Str) -> Reply {
       message = match e {
         Problem(problem) => problem.message
         plans.Problem(problem) => problem.message
+        BrokenLimit(limit) => "the plan breaks this reply's limit on {limit.name}, {limit.period}"
       }
 
       fail BadLine { number: index + 1, message: "{message}: {line.trim()}" }
     }
   }
 
-  draft.verdict else fail BadLine { number: lines.size + 1, message: Problem.no_verdict.message }
+  verdict = take draft.verdict
+    else fail BadLine { number: lines.size + 1, message: Problem.no_verdict.message }
+  Reply { verdict, limits: draft.limits }
 }

@@ -9,7 +9,8 @@ fn placed(start: Str, end: Str, details: List<Text> = []) -> Edit {
 }
 
 test "an approval may come with comments and blank lines" {
-  expect read_reply(each("approve", "approve\r\n", "# fine\n\n approve \n\n")) == :approve
+  expect read_reply(each("approve", "approve\r\n", "# fine\n\n approve \n\n"))
+    == Reply { verdict: :approve }
 }
 
 test "a proposal moves, adds and drops activities" {
@@ -19,16 +20,18 @@ test "a proposal moves, adds and drops activities" {
     ("lab", :drop),
   ])
   expect read_reply("move run 11:30\nadd bike 16:00 16:45 crew=ben\ndrop lab\npropose it's dark\n")
-    == :propose(Proposal { edits, reason: "it's dark" })
+    == Reply { verdict: :propose(Proposal { edits, reason: "it's dark" }) }
 }
 
 test "a move with two times changes the length" {
   edits = Map.of_pairs<Text, Edit>([("run", placed("09:00", "09:30", ["crew=ana"]))])
-  expect read_reply("move run 09:00 09:30\npropose") == :propose(Proposal { edits })
+  expect read_reply("move run 09:00 09:30\npropose")
+    == Reply { verdict: :propose(Proposal { edits }) }
 }
 
 test "a reply that's cut short anywhere is refused" {
-  whole = each("approve", "move run 11:30 12:00\ndrop lab\npropose")
+  whole =
+    each("approve", "avoid run 11:00 12:00\napprove", "move run 11:30 12:00\ndrop lab\npropose")
   for size in 0..whole.size { expect read_reply(whole[..size]) fails BadLine { .. } }
 }
 
@@ -47,6 +50,12 @@ test "one bad line spoils the whole reply" {
     ("move run 23:01", plans.Problem.past_midnight.message),
     ("move run noon", plans.Problem.bad_time.message),
     ("move run 11:00 11:00", plans.Problem.ends_too_soon.message),
+    ("avoid run 11:00", Problem.unknown_line.message),
+    ("avoid run 11:00 12:00 dark", Problem.unknown_line.message),
+    ("avoid swim 11:00 12:00", Problem.unknown_name.message),
+    ("avoid run 23:00 24:01", plans.Problem.bad_time.message),
+    ("avoid run 11:00 11:00", plans.Problem.ends_too_soon.message),
+    ("avoid run 23:00 01:00", plans.Problem.ends_too_soon.message),
   )
   expect read_reply("drop lab\n{line}\npropose") fails BadLine {
     number: 2,
@@ -65,6 +74,42 @@ test "a reply has one verdict, which comes last" {
     number: 2,
     message: "nothing can follow approve or propose: drop lab",
   }
+}
+
+test "limits come with either verdict, and may overlap" {
+  limits = Map.of_pairs<Text, List<Slot>>([
+    ("run", [plans.parse_slot("11:00", "24:00"), plans.parse_slot("10:00", "12:00")]),
+    ("lab", [plans.parse_slot("00:00", "13:00")]),
+  ])
+  (first, rest) = ("avoid run 11:00 24:00\n", "avoid lab 00:00 13:00\navoid run 10:00 12:00\n")
+  expect read_reply("{first}{rest}approve") == Reply { verdict: :approve, limits }
+
+  edits = Map.of_pairs<Text, Edit>([("run", :drop)])
+  expect read_reply("{first}drop run\n{rest}propose")
+    == Reply { verdict: :propose(Proposal { edits }), limits }
+}
+
+test "a limit isn't an edit, can't follow the verdict and can't be on what the reply adds" {
+  (text, problem) = each(
+    ("avoid run 11:00 12:00\npropose", Problem.no_edits),
+    ("approve\navoid run 11:00 12:00", Problem.after_verdict),
+    ("add swim 07:00 08:00\navoid swim 11:00 12:00", Problem.unknown_name),
+  )
+  expect read_reply(text) fails BadLine {
+    number: 2,
+    message: "{problem.message}: {text.lines()[1]}",
+  }
+}
+
+test "a fixer can't approve a plan that breaks one of its own limits" {
+  (from, to) = each(("08:00", "09:01"), ("09:59", "11:00"), ("09:20", "09:21"), ("00:00", "24:00"))
+  limits = "avoid lab 00:00 01:00\navoid run 00:00 01:00\navoid run {from} {to}\n"
+  expect read_reply("{limits}approve") fails BadLine {
+    number: 4,
+    message: "the plan breaks this reply's limit on run, {from}-{to}: approve",
+  }
+
+  expect read_reply("{limits}drop lab\npropose").verdict is :propose(_)
 }
 
 // Parts of words that the text of a plan could lose, or take for something else.
