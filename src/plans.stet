@@ -1,6 +1,6 @@
 // A crew's day plan, and the text that planners and fixers see it as.
 
-const minutes_per_day = 24 * 60
+pub const minutes_per_day = 24 * 60
 
 // Minutes since midnight. The day's last activity may end at 24:00.
 pub type Minute = Int where 0 <= it <= minutes_per_day
@@ -63,6 +63,8 @@ pub fn parse_slot(start_word: Str, end_word: Str) -> Slot {
 pub Slot is Shown {
   fn text(self) -> Text { "{format_time(@start)}-{format_time(@end)}" }
 }
+
+pub fn Slot.length(self) -> Int { @end - @start }
 
 pub fn Slot.moved_to(self, start: Minute) -> Slot {
   end = Minute.of(start + @end - @start) else fail Problem.past_midnight

@@ -1,0 +1,76 @@
+import random { Rng }
+
+// Reads periods such as "09:00-10:00 12:00-13:00".
+fn periods_in(text: Str) -> List<Slot> {
+  text.words().map(word => plans.parse_slot(word[..5], word[6..]))
+}
+
+fn fitted(slot: Str, limits: [Str], rank: Size = 0) -> Text {
+  periods = limits.map(periods_in)
+  found = find_slot(periods_in(slot)[0], periods.map(list => list[..]), rank) else return "no room"
+  "{found}"
+}
+
+test "the nearest start wins, or the earlier of two, and it may touch a period" {
+  expect fitted("10:00-11:00", [""]) == "10:00-11:00"
+  expect fitted("10:00-11:00", ["11:00-24:00 00:00-10:00"]) == "10:00-11:00"
+  expect fitted("10:00-11:00", ["10:00-11:00"]) == "09:00-10:00"
+  expect fitted("10:00-11:00", ["10:00-10:59"]) == "10:59-11:59"
+  expect fitted("14:00-15:00", ["17:07-24:00 12:30-14:01 15:00-16:07 11:00-13:00"]) == "16:07-17:07"
+}
+
+test "an activity stays within the day" {
+  expect fitted("00:10-00:40", ["00:29-01:00"]) == "01:00-01:30"
+  expect fitted("00:10-00:40", ["00:30-01:00"]) == "00:00-00:30"
+  expect fitted("20:00-20:30", ["00:00-23:30"]) == "23:30-24:00"
+  expect fitted("20:00-20:30", ["00:00-23:31"]) == "no room"
+  expect fitted("00:00-24:00", [""]) == "00:00-24:00"
+  expect fitted("00:00-24:00", ["12:00-12:01"]) == "no room"
+}
+
+test "a higher fixer's limits must be kept, but a lower one's give way" {
+  limits = ["00:00-11:01", "12:00-24:00"]
+  expect fitted("09:00-10:00", limits, rank: 1) == "no room"
+  expect fitted("09:00-10:00", limits, rank: 0) == "11:01-12:01"
+}
+
+test "a lower fixer's limits are all kept or all ignored, and then the next fixer is taken" {
+  expect fitted("09:00-10:00", ["00:00-11:00", "11:00-13:00 13:00-24:00", "11:00-12:07"])
+    == "12:07-13:07"
+}
+
+test "a lower fixer's limits bind the fixers below it, even if they didn't move the activity" {
+  expect fitted("09:00-10:00", ["", "10:00-24:00", "00:00-09:30"]) == "09:00-10:00"
+}
+
+// The ticket's rule, word for word, on a list of every start.
+fn plain_start(slot: Slot, limits: [List<Slot>], rank: Size) -> Int? {
+  length = slot.end - slot.start
+  var starts = List.filled_by(24 * 60 - length + 1, start => Int(start))
+  for other, periods in limits {
+    left = starts.filter(start => periods.all(it => start + length <= it.start or start >= it.end))
+    if other <= rank or not left.is_empty() { starts = left }
+  }
+
+  starts.min_by(start => ((start - slot.start).abs(), start))
+}
+
+// Its times are on the hour or a minute off, so that there are many ties and near misses.
+fn any_slot(edit rng: Rng, max_hours: Int) -> Slot {
+  loop {
+    start = rng.below(24) * 60 + rng.below(3) - 1
+    end = start + rng.below(max_hours + 1) * 60 + rng.below(3) - 1
+    if 0 <= start < end <= 24 * 60 { return Slot { start, end } }
+  }
+}
+
+test "a fit finds the same start as trying every minute does" (seed: Int) {
+  var rng = random.new(seed)
+  slot = any_slot(edit rng, 6)
+  limits = List.filled_by(5, _ => List.filled_by(rng.below(4), _ => any_slot(edit rng, 12)))
+  for rank in 0..limits.size {
+    found = find_slot(slot, limits.map(periods => periods[..]), rank)
+    expect found.map(it => (Int(it.start), Int(it.end)))
+      == plain_start(slot, limits, rank).map(start => (start, start + slot.end - slot.start))
+  }
+}
