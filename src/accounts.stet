@@ -3,7 +3,7 @@
 import ./merging { Obstacle, Ruling }
 import ./negotiations { Cycle, Round }
 import ./plans { Activity, Plan }
-import ./replies { Proposal, Reply }
+import ./replies { Reply }
 
 // If the same fixers fight over more activities than this, the rest are only named.
 const fights_in_detail = 3
@@ -23,8 +23,8 @@ fn describe_change(before: Activity?, after: Activity?) -> Text {
   "moves it from {found.slot} to {placed.slot}"
 }
 
-fn reason_in_parentheses(proposal: Proposal) -> Text {
-  if proposal.reason.is_empty() { "" } else { " ({proposal.reason})" }
+fn reason_in_parentheses(reason: Str) -> Text {
+  if reason.is_empty() { "" } else { " ({reason})" }
 }
 
 // Whether one of these rulings applied an edit of this fixer's to the activity.
@@ -89,7 +89,8 @@ fn note_changes(
       }
 
       if after.get(name) == before.get(name) { continue }
-      change = describe_change(before.get(name), after.get(name)) + reason_in_parentheses(proposal)
+      change =
+        describe_change(before.get(name), after.get(name)) + reason_in_parentheses(proposal.reason)
       first_change = "round {number}: {fixers[rank]} {change}"
       edit fight = fights.get_or_insert(name, Map())
       fight.get_or_insert(fixers[rank], Part { first_change }).changes += 1
@@ -174,6 +175,7 @@ fn describe_fights(fights: Fights) -> List<Text> {
 
 fn describe_obstacle(obstacle: Obstacle, fixers: [Text]) -> Text {
   match obstacle {
+    :no_room(crowded) => "there's no room for {crowded.activity}"
     :pinned(activity) => "{activity} is pinned"
     :outranked(winner, activity) => "{fixers[winner]} has precedence on {activity}"
   }
@@ -187,10 +189,10 @@ fn describe_objections(cycle: Cycle, fixers: [Text], fights: Fights) -> List<Tex
   for round in cycle.rounds {
     for rank, ruling in round {
       (reason, setback) = match ruling {
-        :left_out(proposal, obstacle) =>
-          (reason_in_parentheses(proposal), describe_obstacle(obstacle, fixers))
+        :left_out(request, obstacle) =>
+          (reason_in_parentheses(request.reason), describe_obstacle(obstacle, fixers))
         :applied(proposal) if not fighters.has(fixers[rank]) =>
-          (reason_in_parentheses(proposal), "its proposal changes nothing")
+          (reason_in_parentheses(proposal.reason), "its proposal changes nothing")
         :applied(_) | :approved => continue
       }
 

@@ -1,5 +1,10 @@
 // Finds the time for an activity that a fixer asks to have fitted.
-import ./plans { Slot, minutes_per_day }
+import ./plans { Activity, Slot, minutes_per_day }
+import ./replies { Edit, Proposal, Reply, Request }
+
+// A fit that has no room, and the periods that it had to avoid. Each fixer has a list of them, from
+// the highest down to the one that asked.
+pub data NoRoom { activity: Text, limits: List<List<Slot>> }
 
 fn is_in_the_way(period: Slot, start: Int, length: Int) -> Bool {
   period.start < start + length and start < period.end
@@ -44,11 +49,33 @@ fn find_slot(slot: Slot, limits: [[Slot]], rank: Size) -> Slot? {
   for periods in limits[rank + 1..] {
     // If they leave the best slot free, it's still the best, and there's no need to search again.
     if periods.any(period => period.overlaps(best)) {
-      best = nearest_clear_slot(slot, kept + periods) else continue
+      best = nearest_clear_slot(slot, copy kept + periods) else continue
     }
 
     kept.extend(periods)
   }
 
   best
+}
+
+// Turns each fit in the request into a move. `answers` are the round's replies in order of
+// precedence, and the request is from the one at `rank`.
+pub fn fit_all(request: Request, answers: [Reply], rank: Size) -> Proposal {
+  var edits = Map<Text, Edit>()
+  for name, wish in request.edits {
+    edits[name] = match wish {
+      :exact(change) => change
+      :fit(activity) => {
+        limits = answers.map(answer => answer.limits_on(name))
+        slot = find_slot(activity.slot, limits, rank) else fail NoRoom {
+          activity: name,
+          limits: limits[..rank + 1].map(periods => copy periods),
+        }
+
+        :place(Activity { ..activity, slot })
+      }
+    }
+  }
+
+  Proposal { edits, reason: request.reason }
 }

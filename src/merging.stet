@@ -1,12 +1,16 @@
 // Decides which of one round's proposals are applied, and applies them. A fixer is known here by
 // its rank, which is its position in the order of precedence.
+import ./fitting { NoRoom }
 import ./plans { Plan }
-import ./replies { Proposal, Reply }
+import ./replies { Proposal, Reply, Request }
 
 // Why a proposal is left out.
-pub type Obstacle = pinned(activity: Text) | outranked(winner: Size, activity: Text)
+pub type Obstacle =
+  | no_room(NoRoom)
+  | pinned(activity: Text)
+  | outranked(winner: Size, activity: Text)
 
-pub type Ruling = approved | applied(Proposal) | left_out(Proposal, Obstacle)
+pub type Ruling = approved | applied(Proposal) | left_out(Request, Obstacle)
 
 pub data Merged { plan: Plan, rulings: List<Ruling> }
 
@@ -27,18 +31,33 @@ spec fn disagree_on(ours: Proposal, theirs: Proposal, name: Text) -> Bool {
   ours.edits.has(name) and theirs.edits.has(name) and ours.edits.get(name) != theirs.edits.get(name)
 }
 
-// Whether `ruling` is the right one for `reply`, after the rulings of higher precedence.
-spec fn is_fair(ruling: Ruling, reply: Reply, plan: Plan, earlier: [Ruling]) -> Bool {
+// Whether `ruling` is the right one for the reply at `rank`, after the rulings of higher
+// precedence.
+spec fn is_fair(
+  ruling: Ruling,
+  answers: [Reply],
+  rank: Size,
+  plan: Plan,
+  earlier: [Ruling],
+) -> Bool {
+  reply = answers.get(rank) else return false
+  :propose(request) = reply.verdict else return ruling is :approved
   match ruling {
-    :approved => reply.verdict is :approve
-    :applied(ours) => reply.verdict == :propose(ours) and every name, _ in ours.edits {
-      not disturbs_pin(ours, plan, name) and every other in earlier {
-        not (other is :applied(theirs) and disagree_on(ours, theirs, name))
+    :approved => false
+    :applied(ours) => fitting.fit_all(request, answers, rank) returns fitted
+      and fitted == ours
+      and every name, _ in ours.edits {
+        not disturbs_pin(ours, plan, name) and every other in earlier {
+          not (other is :applied(theirs) and disagree_on(ours, theirs, name))
+        }
       }
-    }
-    :left_out(ours, :pinned(name)) =>
-      reply.verdict == :propose(ours) and disturbs_pin(ours, plan, name)
-    :left_out(ours, :outranked(winner, name)) => reply.verdict == :propose(ours)
+    :left_out(asked, :no_room(crowded)) =>
+      asked == request and fitting.fit_all(request, answers, rank) fails crowded
+    :left_out(asked, :pinned(name)) => asked == request
+      and fitting.fit_all(request, answers, rank) returns ours
+      and disturbs_pin(ours, plan, name)
+    :left_out(asked, :outranked(winner, name)) => asked == request
+      and fitting.fit_all(request, answers, rank) returns ours
       and earlier.get(winner) is some(:applied(theirs))
       and disagree_on(ours, theirs, name)
   }
@@ -67,21 +86,25 @@ pub spec fn leads_to(before: Plan, rulings: [Ruling], after: Plan) -> Bool {
     }
 }
 
-fn rule_on(reply: Reply, plan: Plan, earlier: [Ruling]) -> Ruling {
-  claim is_fair(result, reply, plan, earlier)
+fn rule_on(answers: [Reply], rank: Size, plan: Plan, earlier: [Ruling]) -> Ruling {
+  claim is_fair(result, answers, rank, plan, earlier)
 
-  :propose(proposal) = reply.verdict else return :approved
+  :propose(request) = answers[rank].verdict else return :approved
+  proposal = fitting.fit_all(request, answers, rank) catch e {
+    return :left_out(request, :no_room(e))
+  }
+
   for name, change in proposal.edits {
     if plan.get(name) is some(activity) and activity.is_pinned and change.wanted() != activity {
-      return :left_out(proposal, :pinned(name))
+      return :left_out(request, :pinned(name))
     }
   }
 
-  for rank, ruling in earlier {
+  for higher, ruling in earlier {
     :applied(winner) = ruling else continue
     for name, change in proposal.edits {
       if winner.edits.get(name) is some(other) and other != change {
-        return :left_out(proposal, :outranked(rank, name))
+        return :left_out(request, :outranked(higher, name))
       }
     }
   }
@@ -105,11 +128,11 @@ pub fn apply(edit plan: Plan, proposal: Proposal) {
 
 // `answers` are the replies to `plan`, in order of precedence.
 pub fn merge(plan: Plan, answers: [Reply]) -> Merged {
-  // Each proposal is applied unless a pin or an applied proposal of higher precedence is in its
-  // way.
+  // Each proposal is applied unless it has a fit with no room, or a pin or an applied proposal of
+  // higher precedence is in its way.
   claim result.rulings.size == answers.size
   claim every rank in 0..answers.size {
-    is_fair(result.rulings[rank], answers[rank], plan, result.rulings[..rank])
+    is_fair(result.rulings[rank], answers, rank, plan, result.rulings[..rank])
   }
 
   // All of an applied proposal is in the new plan, and nothing else changes.
@@ -117,14 +140,14 @@ pub fn merge(plan: Plan, answers: [Reply]) -> Merged {
   claim keeps_pins(plan, result.plan)
 
   var next = plan, rulings = List<Ruling>()
-  for reply in answers {
+  for rank in 0..answers.size {
     invariant every earlier in rulings {
       if earlier is :applied(proposal) { is_carried_out(proposal, next) }
     }
 
     invariant every name: Text { is_edited(rulings, name) or next.get(name) == plan.get(name) }
 
-    ruling = rule_on(reply, plan, rulings)
+    ruling = rule_on(answers, rank, plan, rulings)
     if ruling is :applied(proposal) { apply(edit next, proposal) }
     rulings.push(ruling)
   }

@@ -55,3 +55,35 @@ test "a limit never blocks a move or a drop" {
   expect merge_texts(["{limits}approve", "{limits}move run 11:00\ndrop lab\npropose"])
     == ("{call}run 11:00 12:00 movable\n", [none, none])
 }
+
+test "a fit is a move from there on, for pins, conflicts and holding an activity in place" {
+  (fit, move) = each(
+    ("fit run", "move run 09:00"),
+    ("avoid run 00:00 11:00\nfit run", "move run 11:00"),
+    ("fit call", "move call 08:00"),
+    ("avoid call 00:00 11:00\nfit call", "move call 11:00"),
+  )
+  other = each("move run 11:00\npropose", "drop run\npropose")
+  (fitting, moving) = ("{fit}\ndrop lab\npropose", "{move}\ndrop lab\npropose")
+  expect merge_texts([fitting, other]) == merge_texts([moving, other])
+  expect merge_texts([other, fitting]) == merge_texts([other, moving])
+}
+
+test "activities are fitted by themselves, so two may land together" {
+  expect merge_texts(["avoid run 00:00 20:00\navoid lab 00:00 20:00\nfit run\nfit lab\npropose"])
+    == ("{call}lab 20:00 22:00 movable\nrun 20:00 21:00 movable\n", [none])
+}
+
+test "two fixers that fit one activity agree on its time" {
+  texts = ["avoid run 00:00 11:00\nfit run\npropose", "avoid run 09:30 12:00\nfit run\npropose"]
+  expect merge_texts(texts) == (day.replace("09:00 10:00", "12:00 13:00"), [none, none])
+}
+
+test "a proposal with no room is left out whole, whatever else is in its way" {
+  other = each("drop lab", "drop call")
+  no_room = NoRoom { activity: "run", limits: [[], [plans.parse_slot("00:30", "23:30")]] }
+  expect merge_texts([
+    "move lab 13:00\npropose",
+    "{other}\navoid run 00:30 23:30\nfit run\npropose",
+  ]) == (day, [none, :no_room(no_room)])
+}

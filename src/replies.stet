@@ -4,10 +4,16 @@ import ./plans { Activity, BadLine, Plan, Slot }
 // What a fixer wants to become of one activity.
 pub type Edit = place(Activity) | drop
 
+// An edit as a fixer writes it. A fit only gets its time once every fixer's limits are known.
+pub type Wish = exact(Edit) | fit(Activity)
+
 // The edits are keyed by the activity's name.
+pub data Request { edits: Map<Text, Wish>, reason: Text = "" }
+
+// A request in which each fit has been given its time.
 pub data Proposal { edits: Map<Text, Edit>, reason: Text = "" }
 
-pub type Verdict = approve | propose(Proposal)
+pub type Verdict = approve | propose(Request)
 
 // The periods that no part of an activity may lie in, by the activity's name.
 pub type Limits = Map<Text, List<Slot>>
@@ -15,7 +21,7 @@ pub type Limits = Map<Text, List<Slot>>
 pub data Reply { verdict: Verdict, limits: Limits = Map() }
 
 table Problem     | message: Str {
-  unknown_line    | "expected move, add, drop, avoid, propose or approve, with the words that it takes"
+  unknown_line    | "expected move, add, drop, fit, avoid, propose or approve, with the words that it takes"
   unknown_name    | "the plan has no activity of that name"
   comment_as_name | "a name can't begin with #"
   added_as_pinned | "only the planner can pin an activity"
@@ -37,17 +43,22 @@ pub fn Edit.wanted(self) -> Activity? {
   }
 }
 
+pub fn Reply.limits_on(self, name: Str) -> [Slot] {
+  periods = @limits.get(name) else return []
+  periods
+}
+
 fn find(plan: Plan, name: Str) -> Activity { plan.get(name) else fail Problem.unknown_name }
 
-fn parse_edit(plan: Plan, words: [Str]) -> (Text, Edit) {
+fn parse_edit(plan: Plan, words: [Str]) -> (Text, Wish) {
   match words {
     ["move", name, start] => {
       activity = find(plan, name)
       slot = activity.slot.moved_to(plans.parse_time(start))
-      (name, :place(Activity { ..activity, slot }))
+      (name, :exact(:place(Activity { ..activity, slot })))
     }
     ["move", name, start, end] =>
-      (name, :place(Activity { ..find(plan, name), slot: plans.parse_slot(start, end) }))
+      (name, :exact(:place(Activity { ..find(plan, name), slot: plans.parse_slot(start, end) })))
     ["add", name, start, end, ..] => {
       if name.starts_with("#") { fail Problem.comment_as_name }
       plans.check_new_name(plan, name)
@@ -55,12 +66,13 @@ fn parse_edit(plan: Plan, words: [Str]) -> (Text, Edit) {
       // Here the word would only be a detail, so the activity would look pinned and still move.
       if words.get(4) is some("pinned") { fail Problem.added_as_pinned }
       details = words[4..].map(word => copy word)
-      (name, :place(Activity { slot: plans.parse_slot(start, end), details }))
+      (name, :exact(:place(Activity { slot: plans.parse_slot(start, end), details })))
     }
     ["drop", name] => {
       if not plan.has(name) { fail Problem.unknown_name }
-      (name, :drop)
+      (name, :exact(:drop))
     }
+    ["fit", name] => (name, :fit(find(plan, name)))
     else => fail Problem.unknown_line
   }
 }
@@ -82,27 +94,27 @@ fn check_limits(plan: Plan, limits: Limits) {
 
 spec fn is_limit(words: [Str]) -> Bool { words.first() is some("avoid") }
 
-spec fn is_edit(words: [Str]) -> Bool { words.first() is some("move" | "add" | "drop") }
+spec fn is_edit(words: [Str]) -> Bool { words.first() is some("move" | "add" | "drop" | "fit") }
 
-spec fn has_edit(edits: Map<Text, Edit>, plan: Plan, words: [Str]) -> Bool {
+spec fn has_edit(edits: Map<Text, Wish>, plan: Plan, words: [Str]) -> Bool {
   parse_edit(plan, words) returns (name, change) and edits.get(name) == change
 }
 
-spec fn asks_for(words: [Str], plan: Plan, name: Text, change: Edit) -> Bool {
+spec fn asks_for(words: [Str], plan: Plan, name: Text, change: Wish) -> Bool {
   parse_edit(plan, words) returns (its_name, its_change)
     and its_name == name
     and its_change == change
 }
 
 // Whether each of these edits is on one of these lines.
-spec fn are_written_on(edits: Map<Text, Edit>, plan: Plan, lines: [Str]) -> Bool {
+spec fn are_written_on(edits: Map<Text, Wish>, plan: Plan, lines: [Str]) -> Bool {
   every name, change in edits {
     any line in lines { asks_for(line.words().list(), plan, name, change) }
   }
 }
 
 // A reply that's still being read.
-type Draft { edits: Map<Text, Edit> = Map(), limits: Limits = Map(), verdict: Verdict? = none }
+type Draft { edits: Map<Text, Wish> = Map(), limits: Limits = Map(), verdict: Verdict? = none }
 
 fn Draft.read_line(edit self, plan: Plan, words: [Str]) {
   claim if succeeds { old @verdict is none }
@@ -128,7 +140,7 @@ fn Draft.read_line(edit self, plan: Plan, words: [Str]) {
     }
     ["propose", ..] => {
       if @edits.is_empty() { fail Problem.no_edits }
-      @verdict = :propose(Proposal { edits: @edits, reason: words[1..].join(" ") })
+      @verdict = :propose(Request { edits: @edits, reason: words[1..].join(" ") })
     }
     ["avoid", ..] => {
       (name, period) = parse_limit(plan, words)

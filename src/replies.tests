@@ -4,8 +4,8 @@ fn read_reply(text: Str) -> Reply {
   parse(plans.parse("run 09:00 10:00 movable crew=ana\nlab 13:00 15:00 movable"), text)
 }
 
-fn placed(start: Str, end: Str, details: List<Text> = []) -> Edit {
-  :place(Activity { slot: plans.parse_slot(start, end), details })
+fn placed(start: Str, end: Str, details: List<Text> = []) -> Wish {
+  :exact(:place(Activity { slot: plans.parse_slot(start, end), details }))
 }
 
 test "an approval may come with comments and blank lines" {
@@ -14,19 +14,19 @@ test "an approval may come with comments and blank lines" {
 }
 
 test "a proposal moves, adds and drops activities" {
-  edits = Map.of_pairs<Text, Edit>([
+  edits = Map.of_pairs<Text, Wish>([
     ("run", placed("11:30", "12:30", ["crew=ana"])),
     ("bike", placed("16:00", "16:45", ["crew=ben"])),
-    ("lab", :drop),
+    ("lab", :exact(:drop)),
   ])
   expect read_reply("move run 11:30\nadd bike 16:00 16:45 crew=ben\ndrop lab\npropose it's dark\n")
-    == Reply { verdict: :propose(Proposal { edits, reason: "it's dark" }) }
+    == Reply { verdict: :propose(Request { edits, reason: "it's dark" }) }
 }
 
 test "a move with two times changes the length" {
-  edits = Map.of_pairs<Text, Edit>([("run", placed("09:00", "09:30", ["crew=ana"]))])
+  edits = Map.of_pairs<Text, Wish>([("run", placed("09:00", "09:30", ["crew=ana"]))])
   expect read_reply("move run 09:00 09:30\npropose")
-    == Reply { verdict: :propose(Proposal { edits }) }
+    == Reply { verdict: :propose(Request { edits }) }
 }
 
 test "a reply that's cut short anywhere is refused" {
@@ -50,6 +50,9 @@ test "one bad line spoils the whole reply" {
     ("move run 23:01", plans.Problem.past_midnight.message),
     ("move run noon", plans.Problem.bad_time.message),
     ("move run 11:00 11:00", plans.Problem.ends_too_soon.message),
+    ("fit run 11:00", Problem.unknown_line.message),
+    ("fit swim", Problem.unknown_name.message),
+    ("fit lab", Problem.edited_twice.message),
     ("avoid run 11:00", Problem.unknown_line.message),
     ("avoid run 11:00 12:00 dark", Problem.unknown_line.message),
     ("avoid swim 11:00 12:00", Problem.unknown_name.message),
@@ -84,9 +87,9 @@ test "limits come with either verdict, and may overlap" {
   (first, rest) = ("avoid run 11:00 24:00\n", "avoid lab 00:00 13:00\navoid run 10:00 12:00\n")
   expect read_reply("{first}{rest}approve") == Reply { verdict: :approve, limits }
 
-  edits = Map.of_pairs<Text, Edit>([("run", :drop)])
+  edits = Map.of_pairs<Text, Wish>([("run", :exact(:drop))])
   expect read_reply("{first}drop run\n{rest}propose")
-    == Reply { verdict: :propose(Proposal { edits }), limits }
+    == Reply { verdict: :propose(Request { edits }), limits }
 }
 
 test "a limit isn't an edit, can't follow the verdict and can't be on what the reply adds" {
@@ -98,6 +101,19 @@ test "a limit isn't an edit, can't follow the verdict and can't be on what the r
   expect read_reply(text) fails BadLine {
     number: 2,
     message: "{problem.message}: {text.lines()[1]}",
+  }
+}
+
+test "a fit is an edit" {
+  (line, problem) = each(
+    ("fit run", Problem.edited_twice),
+    ("move run 11:00", Problem.edited_twice),
+    ("drop run", Problem.edited_twice),
+    ("approve", Problem.approved_edits),
+  )
+  expect read_reply("fit run\n{line}") fails BadLine {
+    number: 2,
+    message: "{problem.message}: {line}",
   }
 }
 
