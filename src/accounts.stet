@@ -1,12 +1,16 @@
 // Tells the planner why there's no plan. What a fixer does again and again is told once, so a
 // long cycle still has a short account.
+import ./fitting { NoRoom }
 import ./merging { Obstacle, Ruling }
 import ./negotiations { Cycle, Round }
-import ./plans { Activity, Plan }
+import ./plans { Activity, Plan, Slot }
 import ./replies { Reply }
 
 // If the same fixers fight over more activities than this, the rest are only named.
 const fights_in_detail = 3
+
+// If a fit with no room had to avoid more of one fixer's periods than this, the rest are counted.
+const periods_in_detail = 5
 
 // What one fixer did to one activity in the cycle: its first change, and how many it made in all.
 data Part { first_change: Text, changes: Int = 0 }
@@ -173,9 +177,31 @@ fn describe_fights(fights: Fights) -> List<Text> {
   lines
 }
 
+fn describe_periods(periods: [Slot]) -> Text {
+  var parts = periods.first_items(periods_in_detail).map(period => "{period}")
+  if periods.size > periods_in_detail { parts.push("{periods.size - periods_in_detail} more") }
+  list_in_words(parts)
+}
+
+fn describe_no_room(crowded: NoRoom, fixers: [Text], has_periods: Bool) -> Text {
+  var parts = List<Text>()
+  for rank, periods in crowded.limits {
+    if periods.is_empty() { continue }
+    parts.push(
+      if has_periods {
+        "{fixers[rank]} rules out {describe_periods(periods)}"
+      } else {
+        fixers[rank]
+      }
+    )
+  }
+
+  "there's no room for {crowded.activity}: {parts.join("; ")}"
+}
+
 fn describe_obstacle(obstacle: Obstacle, fixers: [Text]) -> Text {
   match obstacle {
-    :no_room(crowded) => "there's no room for {crowded.activity}"
+    :no_room(crowded) => describe_no_room(crowded, fixers, has_periods: true)
     :pinned(activity) => "{activity} is pinned"
     :outranked(winner, activity) => "{fixers[winner]} has precedence on {activity}"
   }
@@ -196,9 +222,14 @@ fn describe_objections(cycle: Cycle, fixers: [Text], fights: Fights) -> List<Tex
         :applied(_) | :approved => continue
       }
 
-      if described.add((rank, setback)) {
-        lines.push("{fixers[rank]} objects{reason}, but {setback}")
+      // Periods may shift from round to round, and that alone doesn't make it another obstacle.
+      gist = if ruling is :left_out(_, :no_room(crowded)) {
+        describe_no_room(crowded, fixers, has_periods: false)
+      } else {
+        setback
       }
+
+      if described.add((rank, gist)) { lines.push("{fixers[rank]} objects{reason}, but {setback}") }
     }
   }
 

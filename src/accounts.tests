@@ -83,3 +83,52 @@ test "a fight over many activities gives the details of three, and names the res
     "and the same goes for d and e",
   ]
 }
+
+test "no room names just the fixers whose limits on the activity had to be kept" {
+  expect account_of([
+    [
+      "avoid lab 00:00 13:00\napprove",
+      "fit lab\navoid run 12:00 24:00\navoid run 00:00 12:00\nfit run\npropose",
+      "avoid run 20:00 21:00\napprove",
+    ],
+  ]) == """
+    no agreement: round 1 left the plan as it was
+    exercise objects, but there's no room for run: exercise rules out 12:00-24:00 and 00:00-12:00
+    """
+}
+
+test "no room gives five periods for each fixer, and counts the rest" {
+  (count, ending) =
+    each((5, " and 04:00-04:30"), (6, ", 04:00-04:30 and 1 more"), (9, ", 04:00-04:30 and 4 more"))
+  limits = List.filled_by(count, hour => "avoid run 0{hour}:00 0{hour}:30\n").join("")
+  periods = "00:00-00:30, 01:00-01:30, 02:00-02:30, 03:00-03:30{ending}"
+  account = account_of([["{limits}approve", "avoid run 04:30 24:00\nfit run\npropose"]])
+  expect account.lines()[1..] == [
+    "exercise objects, but there's no room for run: power rules out {periods}; exercise rules out 04:30-24:00",
+  ]
+}
+
+test "no room is told once against the same fixers, and not from before the cycle" {
+  account = account_of([
+    ["move run 10:00\npropose", "avoid lab 00:00 24:00\nfit lab\npropose"],
+    ["move run 11:00\npropose", "avoid lab 00:01 24:00\nfit lab\npropose"],
+    ["move run 12:00\npropose", "avoid lab 00:02 24:00\nfit lab\npropose"],
+    ["avoid lab 00:03 24:00\nmove run 10:00\npropose", "fit lab\npropose"],
+  ])
+  expect account.lines()[3..] == [
+    "exercise objects, but there's no room for lab: exercise rules out 00:01-24:00",
+    "exercise objects, but there's no room for lab: power rules out 00:03-24:00",
+  ]
+}
+
+test "a fight of fits is told as moves" {
+  expect account_of([
+    ["avoid run 00:00 11:00\nfit run\npropose in shadow", "approve"],
+    ["approve", "avoid run 10:00 24:00\nfit run\npropose too near lunch"],
+  ]) == """
+    no agreement: round 2 brought back the plan that round 1 began with
+    power and exercise keep undoing each other's changes to run:
+      round 1: power moves it from 09:00-10:00 to 11:00-12:00 (in shadow)
+      round 2: exercise moves it from 11:00-12:00 to 09:00-10:00 (too near lunch)
+    """
+}

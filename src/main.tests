@@ -223,7 +223,8 @@ const standstill = "no agreement: round 1 left the plan as it was"
 test "a fit with no room is told in the account" with scenarios {
   window = "comms: 1 | lab > avoid lab 12:00 24:00; approve"
   arrays = "power: 1 | lab > avoid lab 00:00 11:01; fit lab; propose the arrays are parked"
-  objection = "power objects (the arrays are parked), but there's no room for lab"
+  objection = "power objects (the arrays are parked), but there's no room for lab:"
+    + " comms rules out 12:00-24:00; power rules out 00:00-11:01"
   with_fixers([window, arrays], () => {
     expect run_command("fixers", input: "lab 09:00 10:00 movable\n")
       == refusal(1, "{standstill}\n{objection}")
