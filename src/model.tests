@@ -11,25 +11,35 @@ pub data Place { hour: Index, is_long: Bool = false, has_crew: Bool = false }
 pub type Day = [Place?; 3]
 
 // If the activity isn't in the plan, any of these adds it.
-pub type Change = delay | move_to(Index) | resize | drop
+pub type Change = delay | move_to(Index) | resize | drop | fit
 
 // While `activity` is at `hour`, or missing if that's none, a fixer wants to change it. It may want
 // to change the next activity too.
 pub data Habit { activity: Index, hour: Index?, change: Change, next: Change? }
 
-pub data World { day: Day, pinned: Index?, fixers: [List<Habit>; 3] }
+// A fixer rules out one of the three hours for `activity`: the one that it starts at, or one that's
+// `delay` hours on. So its limits change from round to round.
+pub data Ban { activity: Index, delay: Index }
+
+pub data World { day: Day, pinned: Index?, fixers: [List<Habit>; 3], bans: [List<Ban>; 3] }
 
 fn any_index(edit rng: Rng) -> Index { rng.below(3) }
 
 fn any_change(edit rng: Rng) -> Change {
-  changes: [Change; 4] = [:delay, :move_to(any_index(edit rng)), :resize, :drop]
-  changes[rng.below(4)]
+  changes: [Change; 6] = [:delay, :move_to(any_index(edit rng)), :resize, :drop, :fit, :fit]
+  changes[rng.below(6)]
 }
 
-// In most generated worlds a fixer or two are idle. Here all three have several habits.
+// In most generated worlds a fixer or two are idle. Here all three have several habits and bans.
 pub fn busy_world(seed: Int) -> World {
   var rng = random.new(seed)
-  var world = World { day: [none; 3], pinned: Index.of(rng.below(9)), fixers: [[], [], []] }
+  var world = World {
+    day: [none; 3],
+    pinned: Index.of(rng.below(9)),
+    fixers: [[], [], []],
+    bans: [[], [], []],
+  }
+
   for edit place in world.day { place = Place { hour: any_index(edit rng) } }
   for edit habits in world.fixers {
     for _ in 0..4 {
@@ -43,18 +53,80 @@ pub fn busy_world(seed: Int) -> World {
     }
   }
 
+  for edit bans in world.bans {
+    for _ in 0..4 {
+      bans.push(Ban { activity: any_index(edit rng), delay: any_index(edit rng) })
+    }
+  }
+
   world
 }
 
 // A line of a proposal, and the place that it would give its activity.
 data Wish { activity: Index, place: Place?, line: Text }
 
-fn Place.times(self, separator: Str) -> Text {
-  "0{@hour}:00{separator}0{@hour + if @is_long { 2 } else { 1 }}:00"
+// A line of a reply that rules out the hours between `from` and `to`.
+pub data Limit { activity: Index, from: Int, to: Int }
+
+// A fit that found no time, and the limits of each fixer that it had to keep.
+pub data Squeeze { activity: Index, limits: List<(Text, List<Limit>)> }
+
+fn Limit.times(self, separator: Str) -> Text {
+  "{@from.zero_pad(2)}:00{separator}{@to.zero_pad(2)}:00"
 }
+
+fn Place.hours(self) -> Int {
+  if @is_long { 2 } else { 1 }
+}
+
+fn Place.keeps(self, limit: Limit) -> Bool { @hour + @hours() <= limit.from or @hour >= limit.to }
+
+fn Place.times(self, separator: Str) -> Text { "0{@hour}:00{separator}0{@hour + @hours()}:00" }
 
 fn Place.details(self) -> Text {
   if @has_crew { " crew=ana" } else { "" }
+}
+
+// A fixer with no changes approves.
+fn World.changes(self, rank: Size, day: Day) -> List<(Index, Change)> {
+  habit = @fixers[rank].first_where(habit => day[habit.activity]?.hour == habit.hour) else return []
+  var changes: List<(Index, Change)> = [(habit.activity, habit.change)]
+  if habit.next is some(change) { changes.push(((habit.activity + 1) % 3, change)) }
+  changes
+}
+
+fn World.limits(self, rank: Size, day: Day) -> List<Limit> {
+  changes = @changes(rank, day)
+  var limits = List<Limit>()
+  for Ban { activity, delay } in @bans[rank] {
+    now = day[activity] else continue
+    from = (now.hour + delay) % 3
+    limit = Limit { activity, from, to: from + 1 }
+    if now.keeps(limit) or not changes.is_empty() { limits.push(limit) }
+  }
+
+  // A fixer that fits an activity keeps it to the three hours.
+  for (activity, change) in changes {
+    if change is :fit and day[activity] is some(now) {
+      limits.push(Limit { activity, from: 2 + now.hours(), to: 24 })
+    }
+  }
+
+  limits
+}
+
+fn World.fit(self, rank: Size, day: Day, activity: Index, now: Place) -> Place {
+  var places = [0, 1, 2].map(hour => Place { ..now, hour })
+  var kept = List<(Text, List<Limit>)>()
+  for other in 0..3 {
+    limits = @limits(other, day).filter(limit => limit.activity == activity)
+    left = places.filter(place => limits.all(limit => place.keeps(limit)))
+    if other <= rank or not left.is_empty() { places = left }
+    if other <= rank and not limits.is_empty() { kept.push(("f{other}", limits)) }
+  }
+
+  places.min_by(place => ((place.hour - now.hour).abs(), place.hour))
+    else fail Squeeze { activity, limits: kept }
 }
 
 fn wish_for(day: Day, activity: Index, change: Change) -> Wish {
@@ -77,15 +149,27 @@ fn wish_for(day: Day, activity: Index, change: Change) -> Wish {
       Wish { activity, place, line: "move {name} {place.times(" ")}" }
     }
     :drop => Wish { activity, place: none, line: "drop {name}" }
+    :fit => Wish { activity, place: now, line: "fit {name}" }
   }
 }
 
-// A fixer with no wishes approves.
+// The fixer's wishes, with each fit in its place.
 fn World.wishes(self, rank: Size, day: Day) -> List<Wish> {
-  habit = @fixers[rank].first_where(habit => day[habit.activity]?.hour == habit.hour) else return []
-  var wishes: List<Wish> = [wish_for(day, habit.activity, habit.change)]
-  if habit.next is some(change) { wishes.push(wish_for(day, (habit.activity + 1) % 3, change)) }
-  wishes
+  @changes(rank, day).map(((activity, change)) => {
+    wish = wish_for(day, activity, change)
+    (:fit, some(now)) = (change, day[activity]) else return wish
+    Wish { ..wish, place: @fit(rank, day, activity, now) }
+  })
+}
+
+fn Squeeze.text(self) -> Text {
+  parts = @limits.map(((fixer, limits)) => {
+    var periods = limits.map(limit => limit.times("-"))
+    if limits.size > 5 { periods = periods[..5] + ["{limits.size - 5} more"] }
+    "{fixer} rules out {in_words(periods)}"
+  })
+
+  "there's no room for a{@activity}: {parts.join("; ")}"
 }
 
 // An activity that a fixer adds is never pinned.
@@ -110,9 +194,11 @@ fn World.plan_text(self, day: Day) -> Text {
 
 // What one fixer said in a round, and what came of it.
 pub data Turn {
-  reply: Text = "approve",
-  reason: Text = "",
+  reply: Text = "",
+  is_approval: Bool,
+  reason: Text,
   obstacle: Text? = none,
+  squeeze: Squeeze? = none,
   // Each activity that it changed, and how.
   changes: List<(Index, Text)> = [],
 }
@@ -146,13 +232,21 @@ fn World.obstacle(self, wishes: [Wish], next: Day, owners: [Int?; 3]) -> Text? {
 fn World.play_round(self, day: Day, number: Int) -> Round {
   var next = day, owners: [Int?; 3] = [none; 3], turns = List<Turn>()
   for rank in 0..3 {
-    wishes = @wishes(rank, day)
-    var turn = Turn { obstacle: @obstacle(wishes, next, owners) }
-    if not wishes.is_empty() {
-      turn.reason = "reason {number}.{rank}"
-      turn.reply = wishes.map(wish => "{wish.line}\n").join("") + "propose {turn.reason}"
+    changes = @changes(rank, day)
+    var turn = Turn { is_approval: changes.is_empty(), reason: "reason {number}.{rank}" }
+    for (activity, change) in changes { turn.reply.add("{wish_for(day, activity, change).line}\n") }
+    for limit in @limits(rank, day) {
+      turn.reply.add("avoid a{limit.activity} {limit.times(" ")}\n")
     }
 
+    turn.reply += if turn.is_approval { "approve" } else { "propose {turn.reason}" }
+
+    wishes = @wishes(rank, day) catch squeeze {
+      turns.push(Turn { ..turn, obstacle: squeeze.text(), squeeze })
+      continue
+    }
+
+    turn.obstacle = @obstacle(wishes, next, owners)
     if turn.obstacle is none {
       for Wish { activity, place, .. } in wishes {
         next[activity] = place
@@ -188,8 +282,7 @@ fn in_words(names: [Text]) -> Text {
   match names {
     [a] => a
     [a, b] => "{a} and {b}"
-    [a, b, c] => "{a}, {b} and {c}"
-    else => panic("there are one to three names")
+    else => "{names[0]}, {in_words(names[1..])}"
   }
 }
 
@@ -228,9 +321,10 @@ fn Story.objections(self) -> List<Text> {
   var lines = Map<(Text, Text), Text>()
   for (_, fixer, turn) in turns {
     is_fighting = turns.any(other => other.1 == fixer and not other.2.changes.is_empty())
-    if turn.reply == "approve" or (turn.obstacle is none and is_fighting) { continue }
+    if turn.is_approval or (turn.obstacle is none and is_fighting) { continue }
     setback = turn.obstacle else "its proposal changes nothing"
-    _ = lines.get_or_insert((fixer, setback), "{fixer} objects ({turn.reason}), but {setback}")
+    topic = turn.squeeze.map(it => "a{it.activity} {it.limits.map(entry => entry.0)}") else setback
+    _ = lines.get_or_insert((fixer, topic), "{fixer} objects ({turn.reason}), but {setback}")
   }
 
   lines.values()
@@ -286,8 +380,7 @@ pub fn Story.verdict(self, trouble: Trouble) -> Verdict {
       return refused(number, 3, "round {number}: {complaints.join("; ")}")
     }
 
-    objectors =
-      [0, 1, 2].filter(rank => round.turns[rank].reply != "approve").map(rank => "f{rank}")
+    objectors = [0, 1, 2].filter(rank => not round.turns[rank].is_approval).map(rank => "f{rank}")
     if objectors.is_empty() {
       return Verdict { rounds: number, exit_code: 0, plan: round.plan }
     }
