@@ -17,6 +17,24 @@ That prints the accepted plan. On the example's other day, two of the fixers fig
 A fight shows only that these fixers didn't reach a plan from this one. There may still be a plan
 that suits them all: here they accept the day if it starts with the treadmill at 12:00-13:00.
 
+The fixers in example/limits/ find that time. They don't name one, but say which times they rule
+out, and ask for a fit. The fourth of them keeps crew members from being double-booked.
+
+    $ tmp/mediate example/limits/fixers.txt example/early-meal.txt
+    briefing 07:30 07:45 pinned crew=all
+    brunch 10:30 11:00 pinned crew=all kind=meal
+    furnace 11:00 12:30 movable crew=ben power=high
+    treadmill 12:00 13:00 movable crew=ana power=high kind=exercise
+    school-call 15:10 15:30 movable crew=ben link=video
+
+In the first round, power and exercise reply:
+
+    avoid furnace 00:00 11:00                   avoid treadmill 10:30 12:00
+    avoid treadmill 00:00 11:00                 approve
+    fit furnace
+    fit treadmill
+    propose the arrays are parked until 11:00
+
 ## Using it
 
     mediate [--timeout DURATION] [--max-rounds N] FIXERS [PLAN]
@@ -33,7 +51,7 @@ that suits them all: here they accept the day if it starts with the treadmill at
 run by /bin/sh, in your working folder and with your rights, so treat the file as a script.
 
 In each round all the fixers run at once, with the plan on standard input. Each must exit with 0,
-after printing either `approve`, or some edits and then `propose`:
+after printing either `approve`, or some edits and then `propose`. Either may come with limits.
 
 | Line | Meaning |
 |-|-|
@@ -41,10 +59,25 @@ after printing either `approve`, or some edits and then `propose`:
 | `move NAME START END` | Give it a new start and end. |
 | `add NAME START END [WORD…]` | Add a movable activity. |
 | `drop NAME` | Remove an activity. |
+| `fit NAME` | Move an activity to the nearest time that the limits allow. |
+| `avoid NAME FROM TO` | A limit: no part of the activity may lie in this period. It isn't an edit. |
 | `propose [REASON]` | End the proposal. The reason appears in the account of a fight. |
 
-Proposals are taken in order of precedence. One is left out if it would change a pinned activity, or
-if a proposal that's already applied wants something else for one of its activities.
+Proposals are taken in order of precedence. One is left out if it has a fit with no room, if it
+would change a pinned activity, or if a proposal that's already applied wants something else for one
+of its activities.
+
+**Limits** last for one round, and count even if their fixer's proposal is left out. They only steer
+`fit`, and never block another edit. An activity may touch either end of a period. A fixer can't
+approve a plan that breaks one of its own limits.
+
+**A fit** keeps the activity's length, and has to keep the limits on it from its own fixer and every
+higher one. Then each lower fixer's are kept too, in order of precedence: all of them if some time
+would still be left, and otherwise none. The nearest start that's left wins, or the earlier of two,
+and from there it's like `move`. Each activity is fitted by itself, so two may land together. If the
+limits that must be kept leave no time, the run goes on, and an account of that round says so:
+
+    power objects, but there's no room for lab: comms rules out 12:00-24:00; power rules out 00:00-11:01
 
 Only an accepted plan goes to standard output. Everything else goes to standard error.
 
