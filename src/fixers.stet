@@ -161,6 +161,12 @@ pub fn ask_all(roster: [Fixer], plan: Plan, timeout: Duration = forever) -> List
     }
   }
 
+  claim if succeeds {
+    every answer in result {
+      if answer.verdict is :approve { replies.keeps_limits(plan, answer.limits) }
+    }
+  }
+
   // Nothing is looked at until every fixer has ended, not even a failure or a diagnostic. That's
   // what keeps the order of arrival out of all that this program prints.
   plan_text = plans.format(plan)

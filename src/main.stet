@@ -9,6 +9,7 @@ import ./fixers { Fixer }
 import ./merging
 import ./negotiations { Negotiation, Round }
 import ./plans { Plan }
+import ./replies
 
 // Whatever is printed was sent, byte for byte, to every fixer in the list, and each approved it.
 claim before io.write_stdout(bytes) {
@@ -95,6 +96,12 @@ fn circulate(roster: [Fixer], first_plan: Plan, options: Options) -> Plan {
 
   claim if succeeds {
     every fixer in roster { fixers.has_approved(fixer, plans.format(result).bytes) }
+  }
+
+  // It breaks no limit that a fixer gave in approving it.
+  claim if succeeds {
+    last fixers.ask_all returned answers
+      and every answer in answers { replies.keeps_limits(result, answer.limits) }
   }
 
   // No plan has a pinned activity out of place, not even one that only the fixers see.

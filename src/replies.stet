@@ -83,7 +83,18 @@ fn parse_limit(plan: Plan, words: [Str]) -> (Text, Slot) {
   (name, plans.parse_slot(from, to))
 }
 
+// Whether each of these activities is in the plan, and wholly before or after each of its periods.
+pub spec fn keeps_limits(plan: Plan, limits: Limits) -> Bool {
+  every name, periods in limits {
+    plan.get(name) is some(activity) and every period in periods {
+      activity.slot.end <= period.start or period.end <= activity.slot.start
+    }
+  }
+}
+
 fn check_limits(plan: Plan, limits: Limits) {
+  claim succeeds == keeps_limits(plan, limits)
+
   for name, periods in limits {
     slot = find(plan, name).slot
     if periods.first_where(period => period.overlaps(slot)) is some(period) {
@@ -113,6 +124,31 @@ spec fn are_written_on(edits: Map<Text, Wish>, plan: Plan, lines: [Str]) -> Bool
   }
 }
 
+spec fn has_limit(limits: Limits, name: Text, period: Slot) -> Bool {
+  limits.get(name) is some(periods) and periods.has(period)
+}
+
+spec fn rules_out(words: [Str], plan: Plan, name: Text, period: Slot) -> Bool {
+  parse_limit(plan, words) returns (its_name, its_period)
+    and its_name == name
+    and its_period == period
+}
+
+// Whether these are the limits on these lines, with none lost and none made up.
+spec fn are_limits_on(limits: Limits, plan: Plan, lines: [Str]) -> Bool {
+  (every line in lines {
+    if not plans.is_blank_or_comment(line) and is_limit(line.words().list()) {
+      parse_limit(plan, line.words().list()) returns (name, period)
+        and has_limit(limits, name, period)
+    }
+  })
+    and every name: Text, period: Slot {
+      if has_limit(limits, name, period) {
+        any line in lines { rules_out(line.words().list(), plan, name, period) }
+      }
+    }
+}
+
 // A reply that's still being read.
 type Draft { edits: Map<Text, Wish> = Map(), limits: Limits = Map(), verdict: Verdict? = none }
 
@@ -130,6 +166,16 @@ fn Draft.read_line(edit self, plan: Plan, words: [Str]) {
   }
 
   claim if succeeds and @verdict is some(:propose(proposal)) { identical(proposal.edits, @edits) }
+
+  claim if succeeds and is_limit(words) { parse_limit(plan, words) returns _ }
+  claim if succeeds {
+    every name: Text, period: Slot {
+      has_limit(@limits, name, period)
+        == (has_limit(old @limits, name, period) or rules_out(words, plan, name, period))
+    }
+  }
+
+  claim if succeeds and @verdict is some(:approve) { keeps_limits(plan, @limits) }
 
   if @verdict is not none { fail Problem.after_verdict }
   match words {
@@ -189,6 +235,11 @@ pub fn parse(plan: Plan, text: Str) -> Reply {
     are_written_on(proposal.edits, plan, text.lines())
   }
 
+  claim if succeeds { are_limits_on(result.limits, plan, text.lines()) }
+
+  // An approved plan breaks none of the limits that came with the approval.
+  claim if succeeds and result.verdict is :approve { keeps_limits(plan, result.limits) }
+
   var draft = Draft {}
   lines = text.lines()
   plans.check_line_ends(lines)
@@ -213,6 +264,8 @@ pub fn parse(plan: Plan, text: Str) -> Reply {
     }
 
     invariant are_written_on(draft.edits, plan, lines[..index])
+    invariant are_limits_on(draft.limits, plan, lines[..index])
+    invariant if draft.verdict is some(:approve) { keeps_limits(plan, draft.limits) }
 
     if plans.is_blank_or_comment(line) { continue }
     draft.read_line(plan, line.words().list()) catch e {
