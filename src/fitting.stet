@@ -1,10 +1,57 @@
 // Finds the time for an activity that a fixer asks to have fitted.
 import ./plans { Activity, Slot, minutes_per_day }
-import ./replies { Edit, Proposal, Reply, Request }
+import ./replies { Edit, Proposal, Reply, Request, Wish }
 
 // A fit that has no room, and the periods that it had to avoid. Each fixer has a list of them, from
 // the highest down to the one that asked.
 pub data NoRoom { activity: Text, limits: List<List<Slot>> }
+
+// Whether an activity with this start and length lies wholly before or after each period.
+spec fn is_clear(start: Int, length: Int, periods: [Slot]) -> Bool {
+  every period in periods { start + length <= period.start or period.end <= start }
+}
+
+spec fn is_in_day(start: Int, length: Int) -> Bool { 0 <= start and start + length <= 24 * 60 }
+
+// Whether `start` wins over `other`, or is the same.
+spec fn is_preferred(start: Int, other: Int, present: Int) -> Bool {
+  (start - present).abs() < (other - present).abs()
+    or ((start - present).abs() == (other - present).abs() and start <= other)
+}
+
+// Whether `start` keeps the limits of the fixer at `rank`, and of every higher one.
+spec fn is_possible(start: Int, length: Int, limits: [[Slot]], rank: Int) -> Bool {
+  is_in_day(start, length)
+    and every periods in limits.first_items(rank + 1) { is_clear(start, length, periods) }
+}
+
+// Whether `start` is left for the fixer at `rank`, once the first `count` fixers have been taken.
+spec fn is_left(start: Int, length: Int, limits: [[Slot]], rank: Size, count: Int) -> Bool {
+  decreases count
+
+  if count <= rank + 1 { return is_possible(start, length, limits, rank) }
+  periods = limits.get(count - 1) else return false
+  is_left(start, length, limits, rank, count - 1)
+    and (is_clear(start, length, periods) or every other: Int {
+      not (is_left(other, length, limits, rank, count - 1) and is_clear(other, length, periods))
+    })
+}
+
+// Whether `found` is the slot that a fit has to give an activity which is now at `slot`.
+spec fn is_best(found: Slot, slot: Slot, limits: [[Slot]], rank: Size) -> Bool {
+  length = slot.end - slot.start
+  found.end - found.start == length
+    and is_left(found.start, length, limits, rank, limits.size)
+    and every other: Int {
+      if is_left(other, length, limits, rank, limits.size) {
+        is_preferred(found.start, other, slot.start)
+      }
+    }
+}
+
+spec fn has_room(slot: Slot, limits: [[Slot]], rank: Size) -> Bool {
+  any start: Int { is_possible(start, slot.end - slot.start, limits, rank) }
+}
 
 fn is_in_the_way(period: Slot, start: Int, length: Int) -> Bool {
   period.start < start + length and start < period.end
@@ -13,8 +60,15 @@ fn is_in_the_way(period: Slot, start: Int, length: Int) -> Bool {
 // The first start that's clear of these periods, from the slot's own onward. It may be too late
 // for the day.
 fn next_clear_start(slot: Slot, periods: [Slot]) -> Int {
+  claim result >= slot.start and is_clear(result, slot.length(), periods)
+  claim every other in slot.start..result { not is_clear(other, slot.length(), periods) }
+
   var start: Int = slot.start
-  for period in periods.sorted_by(period => period.start) {
+  in_order = periods.sorted_by(period => period.start)
+  for index, period in in_order {
+    invariant start >= slot.start and is_clear(start, slot.length(), in_order[..index])
+    invariant every other in slot.start..start { not is_clear(other, slot.length(), periods) }
+
     if is_in_the_way(period, start, slot.length()) { start = period.end }
   }
 
@@ -23,8 +77,15 @@ fn next_clear_start(slot: Slot, periods: [Slot]) -> Int {
 
 // The same, going back. It may be too early for the day.
 fn previous_clear_start(slot: Slot, periods: [Slot]) -> Int {
+  claim result <= slot.start and is_clear(result, slot.length(), periods)
+  claim every other in result + 1..=slot.start { not is_clear(other, slot.length(), periods) }
+
   var start: Int = slot.start
-  for period in periods.sorted_by(period => -period.end) {
+  in_order = periods.sorted_by(period => -period.end)
+  for index, period in in_order {
+    invariant start <= slot.start and is_clear(start, slot.length(), in_order[..index])
+    invariant every other in start + 1..=slot.start { not is_clear(other, slot.length(), periods) }
+
     if is_in_the_way(period, start, slot.length()) { start = period.start - slot.length() }
   }
 
@@ -33,6 +94,16 @@ fn previous_clear_start(slot: Slot, periods: [Slot]) -> Int {
 
 // The nearest slot of the same length that's clear of these periods, or the earlier of two.
 fn nearest_clear_slot(slot: Slot, periods: [Slot]) -> Slot? {
+  claim if result is some(found) {
+    found.length() == slot.length() and is_clear(found.start, slot.length(), periods)
+  }
+
+  claim every other: Int {
+    if is_in_day(other, slot.length()) and is_clear(other, slot.length(), periods) {
+      result is some(found) and is_preferred(found.start, other, slot.start)
+    }
+  }
+
   earlier = previous_clear_start(slot, periods)
   later = next_clear_start(slot, periods)
   starts = [earlier, later].filter(start => 0 <= start <= minutes_per_day - slot.length())
@@ -43,10 +114,45 @@ fn nearest_clear_slot(slot: Slot, periods: [Slot]) -> Slot? {
 // `limits` has each fixer's periods for the activity, in order of precedence, and `rank` is the
 // position of the fixer that asks. Returns none if there's no room.
 fn find_slot(slot: Slot, limits: [[Slot]], rank: Size) -> Slot? {
+  require rank < limits.size
+  claim (result is not none) == has_room(slot, limits, rank)
+  claim if result is some(found) { is_best(found, slot, limits, rank) }
+
+  // Whatever the lower fixers say, it's never put where this fixer or a higher one ruled it out.
+  claim if result is some(found) {
+    every periods in limits[..rank + 1] {
+      every period in periods { found.end <= period.start or period.end <= found.start }
+    }
+  }
+
+  spec length = slot.length()
   var kept = List<Slot>()
-  for periods in limits[..rank + 1] { kept.extend(periods) }
+  for index, periods in limits[..rank + 1] {
+    invariant every start: Int {
+      is_clear(start, length, kept)
+        == every done in limits[..index] { is_clear(start, length, done) }
+    }
+
+    kept.extend(periods)
+  }
+
   var best = try nearest_clear_slot(slot, kept)
-  for periods in limits[rank + 1..] {
+  for lower in rank + 1..limits.size {
+    invariant every start: Int {
+      is_left(start, length, limits, rank, lower)
+        == (is_in_day(start, length) and is_clear(start, length, kept))
+    }
+
+    invariant best.length() == length and is_clear(best.start, length, kept)
+    invariant is_possible(best.start, length, limits, rank)
+    invariant every start: Int {
+      if is_in_day(start, length) and is_clear(start, length, kept) {
+        is_preferred(best.start, start, slot.start) and is_possible(start, length, limits, rank)
+      }
+    }
+
+    periods = limits[lower]
+
     // If they leave the best slot free, it's still the best, and there's no need to search again.
     if periods.any(period => period.overlaps(best)) {
       best = nearest_clear_slot(slot, copy kept + periods) else continue
@@ -58,15 +164,55 @@ fn find_slot(slot: Slot, limits: [[Slot]], rank: Size) -> Slot? {
   best
 }
 
+// Each fixer's periods for this activity, in order of precedence.
+fn limits_on(answers: [Reply], name: Str) -> List<[Slot]> {
+  claim result.size == answers.size
+  claim every rank in 0..answers.size { result[rank] == (answers[rank].limits.get(name) else []) }
+
+  answers.map(answer => answer.limits_on(name))
+}
+
+// Whether `change` is what the fixer at `rank` wished for.
+spec fn grants(change: Edit, wish: Wish, limits: [[Slot]], rank: Size) -> Bool {
+  match wish {
+    :exact(wanted) => change == wanted
+    :fit(activity) => change is :place(placed)
+      and placed == Activity { ..activity, slot: placed.slot }
+      and is_best(placed.slot, activity.slot, limits, rank)
+  }
+}
+
 // Turns each fit in the request into a move. `answers` are the round's replies in order of
 // precedence, and the request is from the one at `rank`.
 pub fn fit_all(request: Request, answers: [Reply], rank: Size) -> Proposal {
+  require rank < answers.size
+
+  // The proposal has each edit of the request, and no other.
+  claim if succeeds {
+    every name, wish in request.edits {
+      result.edits.get(name) is some(change)
+        and grants(change, wish, limits_on(answers, name), rank)
+    }
+  }
+
+  claim if succeeds {
+    every name, _ in result.edits { request.edits.has(name) }
+  }
+
+  // It only fails for a fit that has no room, and then says which limits that had to keep.
+  claim if fails NoRoom { activity: name, limits: told } {
+    request.edits.get(name) is some(:fit(activity))
+      and not has_room(activity.slot, limits_on(answers, name), rank)
+      and told.size == rank + 1
+      and every higher in 0..=rank { told[higher] == limits_on(answers, name)[higher] }
+  }
+
   var edits = Map<Text, Edit>()
   for name, wish in request.edits {
     edits[name] = match wish {
       :exact(change) => change
       :fit(activity) => {
-        limits = answers.map(answer => answer.limits_on(name))
+        limits = limits_on(answers, name)
         slot = find_slot(activity.slot, limits, rank) else fail NoRoom {
           activity: name,
           limits: limits[..rank + 1].map(periods => copy periods),
