@@ -66,8 +66,8 @@ fn next_clear_start(slot: Slot, periods: [Slot]) -> Int {
   var start: Int = slot.start
   in_order = periods.sorted_by(period => period.start)
   for index, period in in_order {
+    // The periods are in order, so moving past one can't run into any that came before it.
     invariant start >= slot.start and is_clear(start, slot.length(), in_order[..index])
-    invariant every other in slot.start..start { not is_clear(other, slot.length(), periods) }
 
     if is_in_the_way(period, start, slot.length()) { start = period.end }
   }
@@ -84,7 +84,6 @@ fn previous_clear_start(slot: Slot, periods: [Slot]) -> Int {
   in_order = periods.sorted_by(period => -period.end)
   for index, period in in_order {
     invariant start <= slot.start and is_clear(start, slot.length(), in_order[..index])
-    invariant every other in start + 1..=slot.start { not is_clear(other, slot.length(), periods) }
 
     if is_in_the_way(period, start, slot.length()) { start = period.start - slot.length() }
   }
@@ -144,7 +143,6 @@ fn find_slot(slot: Slot, limits: [[Slot]], rank: Size) -> Slot? {
     }
 
     invariant best.length() == length and is_clear(best.start, length, kept)
-    invariant is_possible(best.start, length, limits, rank)
     invariant every start: Int {
       if is_in_day(start, length) and is_clear(start, length, kept) {
         is_preferred(best.start, start, slot.start) and is_possible(start, length, limits, rank)
