@@ -183,25 +183,25 @@ fn describe_periods(periods: [Slot]) -> Text {
   list_in_words(parts)
 }
 
-fn describe_no_room(crowded: NoRoom, fixers: [Text], has_periods: Bool) -> Text {
+fn describe_no_room(crowded: NoRoom, fixers: [Text]) -> Text {
   var parts = List<Text>()
   for rank, periods in crowded.limits {
     if periods.is_empty() { continue }
-    parts.push(
-      if has_periods {
-        "{fixers[rank]} rules out {describe_periods(periods)}"
-      } else {
-        fixers[rank]
-      }
-    )
+    parts.push("{fixers[rank]} rules out {describe_periods(periods)}")
   }
 
   "there's no room for {crowded.activity}: {parts.join("; ")}"
 }
 
+// Periods may shift from round to round. It's still the same obstacle if the activity and the
+// fixers that limit it are the same.
+fn gist_of(crowded: NoRoom) -> Text {
+  "{crowded.activity} {crowded.limits.map(periods => periods.is_empty())}"
+}
+
 fn describe_obstacle(obstacle: Obstacle, fixers: [Text]) -> Text {
   match obstacle {
-    :no_room(crowded) => describe_no_room(crowded, fixers, has_periods: true)
+    :no_room(crowded) => describe_no_room(crowded, fixers)
     :pinned(activity) => "{activity} is pinned"
     :outranked(winner, activity) => "{fixers[winner]} has precedence on {activity}"
   }
@@ -222,13 +222,7 @@ fn describe_objections(cycle: Cycle, fixers: [Text], fights: Fights) -> List<Tex
         :applied(_) | :approved => continue
       }
 
-      // Periods may shift from round to round, and that alone doesn't make it another obstacle.
-      gist = if ruling is :left_out(_, :no_room(crowded)) {
-        describe_no_room(crowded, fixers, has_periods: false)
-      } else {
-        setback
-      }
-
+      gist = if ruling is :left_out(_, :no_room(crowded)) { gist_of(crowded) } else { setback }
       if described.add((rank, gist)) { lines.push("{fixers[rank]} objects{reason}, but {setback}") }
     }
   }
