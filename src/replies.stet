@@ -265,6 +265,10 @@ pub fn parse(plan: Plan, text: Str) -> Reply {
 
     invariant are_written_on(draft.edits, plan, lines[..index])
 
+    // The limits are checked at `approve`, and no line can add one after that.
+    invariant are_limits_on(draft.limits, plan, lines[..index])
+    invariant if draft.verdict is some(:approve) { keeps_limits(plan, draft.limits) }
+
     if plans.is_blank_or_comment(line) { continue }
     draft.read_line(plan, line.words().list()) catch e {
       message = match e {
