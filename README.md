@@ -96,14 +96,19 @@ These are proved, for any plan and whatever the fixers print:
 - **Reading.** The first round's plan has the activity on each line of the plan that was read, and
   no other. One is pinned just when its fourth word is `pinned`. No fixer is lost from the list.
 - **Approval.** The bytes that are printed were given to the command of every fixer in the list.
-  Each exited with 0, having printed `approve` and nothing else but blank lines and comments. A plan
-  is accepted in the first round in which all the replies are read as approvals.
+  Each exited with 0, having printed `approve` and nothing else but limits, blank lines and
+  comments. A plan is accepted in the first round in which all the replies are read as approvals.
+- **Limits.** A reply has every limit that its fixer printed, and no other. An accepted plan breaks
+  no limit that a fixer gave in approving it.
+- **Fits.** A fit changes only an activity's time, keeps its length, and gives the nearest start
+  that the rules above allow, or the earlier of two. It has no room just when no start in the day
+  keeps the limits of its own fixer and of every higher one.
 - **Order.** Each reply is read from its own fixer's output, and takes that fixer's place in the
   list, whenever it arrived.
 - **Whole proposals.** A proposal has every edit that its fixer printed, and no other. Every edit of
   an applied proposal is in the next plan that's circulated, and nothing else in it changes.
-- **Precedence.** A proposal is applied exactly when neither a pin nor an applied proposal of higher
-  precedence is in its way.
+- **Precedence.** A proposal is applied exactly when all of its fits have room, and neither a pin
+  nor an applied proposal of higher precedence is in its way.
 - **Pins.** Pinned activities are unchanged in every plan that's circulated or accepted.
 - **Stopping.** No version is circulated twice. The rounds end without a plan only if a version
   comes around again, a round lacks a usable reply, or `--max-rounds` have been played.
@@ -118,11 +123,15 @@ The proofs stop here, and the rest is only tested:
 - **Versions.** A version is a plan's text. That two plans with the same text have the same
   activities is tested, by reading printed plans back. The proof about fights assumes it.
 - **The account's words.** That covers turning the fights into lines, the round numbers in those
-  lines, the "objects" lines, and the message at `--max-rounds`.
+  lines, the "objects" lines with their periods, and the message at `--max-rounds`.
 - **Whole runs.** Generated runs are compared with a plain model, on each plan that's circulated,
   the exit code and every line that's printed. Each is run with two orders of arrival, and has to
-  print the same. Their three fixers move, resize, add and drop three activities, break in five
-  ways and meet `--max-rounds`. It's these tests that show that a good reply isn't refused.
+  print the same. Their three fixers limit, fit, move, resize, add and drop three activities, break
+  in five ways and meet `--max-rounds`. It's these tests that show that a good reply isn't refused.
+- **Speed.** A script settles 100,000 activities, each with eight limits and a fit, in seconds.
+- **The examples.** The fixers that use limits settle 300 drawn days, with no rule broken and nobody
+  double-booked. They can still fail on a day that has a plan, as when the crew fixer picks the
+  wrong one of two activities to move.
 - **Processes.** The proofs end at the call that runs a command. The scripts in test/ try real
   pipes, stray processes, replies that aren't UTF-8, the limit on output, a timeout and all three
   signals. They stop a fixer both while it's being sent the plan and afterward.
