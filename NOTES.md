@@ -1,7 +1,10 @@
 # Notes
 
 ## Open questions
-None.
+- **Should every round with no room get its own "objects" line?** If a fixer finds no room for an
+  activity in several rounds of a cycle, against the same fixers, that's told once here, with the
+  periods of the first of those rounds. Otherwise periods that shift would make the account as long
+  as the cycle.
 
 ## Rules that always hold
 1. A plan is accepted only when every fixer has approved that exact version.
@@ -53,5 +56,3 @@ None.
   fight over more than three activities, the others are only named.
 - "No room" is told ahead of a pin or a conflict, for the proposal's first fit that has none. It
   gives each fixer's first five periods, in the order that they were printed, and counts the rest.
-- If a fixer finds no room for an activity in several rounds of a cycle, against the same fixers,
-  that's told once, with the periods of the first of those rounds.
