@@ -1,10 +1,12 @@
 # Notes
 
 ## Open questions
-- **Should every round with no room get its own "objects" line?** If a fixer finds no room for an
-  activity in several rounds of a cycle, against the same fixers, that's told once here, with the
-  periods of the first of those rounds. Otherwise periods that shift would make the account as long
-  as the cycle.
+- **May rounding break a limit?** The ticket for `--step` rounds a fit to the nearest mark, but that
+  mark may be ruled out: after `avoid lab 00:00 12:05`, `--step 15` would give 12:00. Rule 8 is kept
+  here, so the fit takes the nearest mark that keeps the same limits, 12:15. It may be hours away.
+- **What if the limits leave time, but no mark?** The ticket says that a fit which moves an activity
+  puts it on a mark. That would take breaking a limit that rule 8 keeps, if only a lower fixer's, or
+  else "no room", against rule 9. So here the start isn't rounded, and nothing is said about it.
 
 ## Rules that always hold
 1. A plan is accepted only when every fixer has approved that exact version.
@@ -18,8 +20,12 @@
 7. An accepted plan breaks no limit that a fixer gave in approving it.
 8. A fit keeps the limits of its own fixer and of every higher one. It keeps all of each lower
    fixer's too, in order of precedence, if some time would still be left, and otherwise none of that
-   fixer's. Of the starts that are left it gives the nearest, or the earlier of two.
+   fixer's. Of the starts that are left it finds the nearest, or the earlier of two.
 9. There's "no room" only when no start keeps the limits that must be kept.
+10. With `--step`, a fit that moves an activity keeps its length, and puts it on a mark if any of the
+    starts that are left is one. It takes the nearest of those marks to the start that it found, or
+    the earlier of two. A fit that leaves an activity where it is isn't rounded, nor is any other time.
+11. Without `--step`, or with `--step 1`, a fit gives the start that it found.
 
 ## Other rules
 - Plans, lists of fixers and replies are UTF-8. Blank lines and lines that begin with `#` are skipped.
@@ -56,3 +62,5 @@
   fight over more than three activities, the others are only named.
 - "No room" is told ahead of a pin or a conflict, for the proposal's first fit that has none. It
   gives each fixer's first five periods, in the order that they were printed, and counts the rest.
+- If a fixer finds no room for an activity in several rounds of a cycle, against the same fixers,
+  that's told once, with the periods of the first of those rounds.
