@@ -2,6 +2,9 @@
 import ./plans { Activity, Slot, minutes_per_day }
 import ./replies { Edit, Proposal, Reply, Request, Wish }
 
+// The minutes from one mark to the next, counted from 00:00. With a step of 1, any start is a mark.
+pub type Step = Int where 1 <= it <= 60
+
 // A fit that has no room, and the periods that it had to avoid. Each fixer has a list of them, from
 // the highest down to the one that asked.
 pub data NoRoom { activity: Text, limits: List<List<Slot>> }
@@ -12,6 +15,8 @@ spec fn is_clear(start: Int, length: Int, periods: [Slot]) -> Bool {
 }
 
 spec fn is_in_day(start: Int, length: Int) -> Bool { 0 <= start and start + length <= 24 * 60 }
+
+spec fn is_mark(start: Int, step: Step) -> Bool { start % step == 0 }
 
 // Whether `start` wins over `other`, or is the same.
 spec fn is_preferred(start: Int, other: Int, present: Int) -> Bool {
@@ -57,54 +62,65 @@ fn is_in_the_way(period: Slot, start: Int, length: Int) -> Bool {
   period.start < start + length and start < period.end
 }
 
-// The first start that's clear of these periods, from the slot's own onward. It may be too late
-// for the day.
-fn next_clear_start(slot: Slot, periods: [Slot]) -> Int {
-  claim result >= slot.start and is_clear(result, slot.length(), periods)
-  claim every other in slot.start..result { not is_clear(other, slot.length(), periods) }
+// The first mark that's clear of these periods, from the slot's own start onward. It may be too
+// late for the day.
+fn next_clear_start(slot: Slot, periods: [Slot], step: Step) -> Int {
+  claim result >= slot.start and is_mark(result, step) and is_clear(result, slot.length(), periods)
+  claim every other in slot.start..result {
+    not (is_mark(other, step) and is_clear(other, slot.length(), periods))
+  }
 
-  var start: Int = slot.start
+  var start = slot.start.round_up(step)
   in_order = periods.sorted_by(period => period.start)
   for index, period in in_order {
     // The periods are in order, so moving past one can't run into any that came before it.
     invariant start >= slot.start and is_clear(start, slot.length(), in_order[..index])
 
-    if is_in_the_way(period, start, slot.length()) { start = period.end }
+    if is_in_the_way(period, start, slot.length()) { start = period.end.round_up(step) }
   }
 
   start
 }
 
 // The same, going back. It may be too early for the day.
-fn previous_clear_start(slot: Slot, periods: [Slot]) -> Int {
-  claim result <= slot.start and is_clear(result, slot.length(), periods)
-  claim every other in result + 1..=slot.start { not is_clear(other, slot.length(), periods) }
+fn previous_clear_start(slot: Slot, periods: [Slot], step: Step) -> Int {
+  claim result <= slot.start and is_mark(result, step) and is_clear(result, slot.length(), periods)
+  claim every other in result + 1..=slot.start {
+    not (is_mark(other, step) and is_clear(other, slot.length(), periods))
+  }
 
-  var start: Int = slot.start
+  var start = slot.start.round_down(step)
   in_order = periods.sorted_by(period => -period.end)
   for index, period in in_order {
     invariant start <= slot.start and is_clear(start, slot.length(), in_order[..index])
 
-    if is_in_the_way(period, start, slot.length()) { start = period.start - slot.length() }
+    if is_in_the_way(period, start, slot.length()) {
+      start = (period.start - slot.length()).round_down(step)
+    }
   }
 
   start
 }
 
-// The nearest slot of the same length that's clear of these periods, or the earlier of two.
-fn nearest_clear_slot(slot: Slot, periods: [Slot]) -> Slot? {
+// The nearest slot of the same length that starts on a mark and is clear of these periods, or the
+// earlier of two.
+fn nearest_clear_slot(slot: Slot, periods: [Slot], step: Step) -> Slot? {
   claim if result is some(found) {
-    found.length() == slot.length() and is_clear(found.start, slot.length(), periods)
+    found.length() == slot.length()
+      and is_mark(found.start, step)
+      and is_clear(found.start, slot.length(), periods)
   }
 
   claim every other: Int {
-    if is_in_day(other, slot.length()) and is_clear(other, slot.length(), periods) {
+    if is_in_day(other, slot.length())
+        and is_mark(other, step)
+        and is_clear(other, slot.length(), periods) {
       result is some(found) and is_preferred(found.start, other, slot.start)
     }
   }
 
-  earlier = previous_clear_start(slot, periods)
-  later = next_clear_start(slot, periods)
+  earlier = previous_clear_start(slot, periods, step)
+  later = next_clear_start(slot, periods, step)
   starts = [earlier, later].filter(start => 0 <= start <= minutes_per_day - slot.length())
   start = try starts.min_by(start => (start - slot.start).abs())
   Slot { start, end: start + slot.length() }
@@ -135,7 +151,7 @@ fn find_slot(slot: Slot, limits: [[Slot]], rank: Size) -> Slot? {
     kept.extend(periods)
   }
 
-  var best = try nearest_clear_slot(slot, kept)
+  var best = try nearest_clear_slot(slot, kept, step: 1)
   for lower in rank + 1..limits.size {
     invariant every start: Int {
       is_left(start, length, limits, rank, lower)
@@ -153,7 +169,7 @@ fn find_slot(slot: Slot, limits: [[Slot]], rank: Size) -> Slot? {
 
     // If they leave the best slot free, it's still the best, and there's no need to search again.
     if periods.any(period => period.overlaps(best)) {
-      best = nearest_clear_slot(slot, copy kept + periods) else continue
+      best = nearest_clear_slot(slot, copy kept + periods, step: 1) else continue
     }
 
     kept.extend(periods)

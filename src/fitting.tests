@@ -43,6 +43,19 @@ test "a lower fixer's limits bind the fixers below it, even if they didn't move 
   expect fitted("09:00-10:00", ["", "10:00-24:00", "00:00-09:30"]) == "09:00-10:00"
 }
 
+fn nearest_mark(slot: Str, periods: Str, step: Step) -> Text {
+  found = nearest_clear_slot(periods_in(slot)[0], periods_in(periods), step) else return "no mark"
+  "{found}"
+}
+
+test "the search can keep to marks, and passes over those that are ruled out" {
+  expect nearest_mark("12:08-12:58", "", 15) == "12:15-13:05"
+  expect nearest_mark("13:45-14:15", "", 50) == "13:20-13:50"
+  expect nearest_mark("12:08-12:18", "12:20-12:31 11:50-12:01", 15) == "12:45-12:55"
+  expect nearest_mark("12:07-12:17", "12:20-12:31 11:50-12:01", 15) == "11:30-11:40"
+  expect nearest_mark("12:08-12:18", "00:00-12:01 12:24-24:00", 15) == "no mark"
+}
+
 // The ticket's rule, word for word, on a list of every start.
 fn plain_start(slot: Slot, limits: [List<Slot>], rank: Size) -> Int? {
   length = slot.end - slot.start
