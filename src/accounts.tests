@@ -8,7 +8,7 @@ fn account_of(rounds: [[Str]]) -> Text {
   var negotiation = Negotiation(plans.parse(day))
   for texts in rounds {
     answers = texts.map(text => replies.parse(negotiation.plan, text))
-    if negotiation.hear(answers) is some(:deadlocked(cycle)) {
+    if negotiation.hear(answers, step: 1) is some(:deadlocked(cycle)) {
       return describe_cycle(cycle, ["power", "exercise", "comms"])
     }
   }

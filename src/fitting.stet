@@ -42,16 +42,46 @@ spec fn is_left(start: Int, length: Int, limits: [[Slot]], rank: Size, count: In
     })
 }
 
-// Whether `found` is the slot that a fit has to give an activity which is now at `slot`.
-spec fn is_best(found: Slot, slot: Slot, limits: [[Slot]], rank: Size) -> Bool {
+// Whether `start` is on a mark, and is left once all the fixers have been taken.
+spec fn is_open_mark(start: Int, length: Int, limits: [[Slot]], rank: Size, step: Step) -> Bool {
+  is_mark(start, step) and is_left(start, length, limits, rank, limits.size)
+}
+
+// Whether `found` is the start that a fit has to find for an activity which is now at `slot`.
+spec fn is_nearest(found: Int, slot: Slot, limits: [[Slot]], rank: Size) -> Bool {
   length = slot.end - slot.start
-  found.end - found.start == length
-    and is_left(found.start, length, limits, rank, limits.size)
-    and every other: Int {
-      if is_left(other, length, limits, rank, limits.size) {
-        is_preferred(found.start, other, slot.start)
-      }
+  is_left(found, length, limits, rank, limits.size) and every other: Int {
+    if is_left(other, length, limits, rank, limits.size) { is_preferred(found, other, slot.start) }
+  }
+}
+
+// Whether `start` is the open mark that's nearest to `found`, or is `found` if no mark is open.
+spec fn is_rounded(
+  start: Int,
+  found: Int,
+  length: Int,
+  limits: [[Slot]],
+  rank: Size,
+  step: Step,
+) -> Bool {
+  (start == found or is_open_mark(start, length, limits, rank, step)) and every mark: Int {
+    if is_open_mark(mark, length, limits, rank, step) {
+      is_mark(start, step) and is_preferred(start, mark, found)
     }
+  }
+}
+
+// Whether `given` is the slot that a fit has to give an activity which is now at `slot`.
+spec fn is_best(given: Slot, slot: Slot, limits: [[Slot]], rank: Size, step: Step) -> Bool {
+  length = slot.end - slot.start
+  given.end - given.start == length and any found: Int {
+    is_nearest(found, slot, limits, rank)
+      and if found == slot.start {
+        given.start == found
+      } else {
+        is_rounded(given.start, found, length, limits, rank, step)
+      }
+  }
 }
 
 spec fn has_room(slot: Slot, limits: [[Slot]], rank: Size) -> Bool {
@@ -128,16 +158,25 @@ fn nearest_clear_slot(slot: Slot, periods: [Slot], step: Step) -> Slot? {
 
 // `limits` has each fixer's periods for the activity, in order of precedence, and `rank` is the
 // position of the fixer that asks. Returns none if there's no room.
-fn find_slot(slot: Slot, limits: [[Slot]], rank: Size) -> Slot? {
+fn find_slot(slot: Slot, limits: [[Slot]], rank: Size, step: Step) -> Slot? {
   require rank < limits.size
   claim (result is not none) == has_room(slot, limits, rank)
-  claim if result is some(found) { is_best(found, slot, limits, rank) }
+  claim if result is some(found) { is_best(found, slot, limits, rank, step) }
 
-  // Whatever the lower fixers say, it's never put where this fixer or a higher one ruled it out.
+  // With a step of 1, nothing is rounded.
+  claim if step == 1 and result is some(found) { is_nearest(found.start, slot, limits, rank) }
+
+  // Whatever the step is and the lower fixers say, it's never put where this fixer or a higher one
+  // ruled it out.
   claim if result is some(found) {
     every periods in limits[..rank + 1] {
       every period in periods { found.end <= period.start or period.end <= found.start }
     }
+  }
+
+  // Nor is it ever moved to an odd time while a mark is open.
+  claim if result is some(found) and found != slot and found.start % step != 0 {
+    every mark: Int { not is_open_mark(mark, slot.length(), limits, rank, step) }
   }
 
   spec length = slot.length()
@@ -175,7 +214,10 @@ fn find_slot(slot: Slot, limits: [[Slot]], rank: Size) -> Slot? {
     kept.extend(periods)
   }
 
-  best
+  if best == slot or best.start % step == 0 { return best }
+
+  // Rounding mustn't break a limit that was kept. If they leave no mark, the start isn't rounded.
+  nearest_clear_slot(best, kept, step) else best
 }
 
 // Each fixer's periods for this activity, in order of precedence.
@@ -187,25 +229,25 @@ fn limits_on(answers: [Reply], name: Str) -> List<[Slot]> {
 }
 
 // Whether `change` is what the fixer at `rank` wished for.
-spec fn grants(change: Edit, wish: Wish, limits: [[Slot]], rank: Size) -> Bool {
+spec fn grants(change: Edit, wish: Wish, limits: [[Slot]], rank: Size, step: Step) -> Bool {
   match wish {
     :exact(wanted) => change == wanted
     :fit(activity) => change is :place(placed)
       and placed == Activity { ..activity, slot: placed.slot }
-      and is_best(placed.slot, activity.slot, limits, rank)
+      and is_best(placed.slot, activity.slot, limits, rank, step)
   }
 }
 
 // Turns each fit in the request into a move. `answers` are the round's replies in order of
 // precedence, and the request is from the one at `rank`.
-pub fn fit_all(request: Request, answers: [Reply], rank: Size) -> Proposal {
+pub fn fit_all(request: Request, answers: [Reply], rank: Size, step: Step) -> Proposal {
   require rank < answers.size
 
   // The proposal has each edit of the request, and no other.
   claim if succeeds {
     every name, wish in request.edits {
       result.edits.get(name) is some(change)
-        and grants(change, wish, limits_on(answers, name), rank)
+        and grants(change, wish, limits_on(answers, name), rank, step)
     }
   }
 
@@ -227,7 +269,7 @@ pub fn fit_all(request: Request, answers: [Reply], rank: Size) -> Proposal {
       :exact(change) => change
       :fit(activity) => {
         limits = limits_on(answers, name)
-        slot = find_slot(activity.slot, limits, rank) else fail NoRoom {
+        slot = find_slot(activity.slot, limits, rank, step) else fail NoRoom {
           activity: name,
           limits: limits[..rank + 1].map(periods => copy periods),
         }

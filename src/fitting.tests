@@ -5,9 +5,10 @@ fn periods_in(text: Str) -> List<Slot> {
   text.words().map(word => plans.parse_slot(word[..5], word[6..]))
 }
 
-fn fitted(slot: Str, limits: [Str], rank: Size = 0) -> Text {
+fn fitted(slot: Str, limits: [Str], rank: Size = 0, step: Step = 1) -> Text {
   periods = limits.map(periods_in)
-  found = find_slot(periods_in(slot)[0], periods.map(list => list[..]), rank) else return "no room"
+  found =
+    find_slot(periods_in(slot)[0], periods.map(list => list[..]), rank, step) else return "no room"
   "{found}"
 }
 
@@ -56,8 +57,35 @@ test "the search can keep to marks, and passes over those that are ruled out" {
   expect nearest_mark("12:08-12:18", "00:00-12:01 12:24-24:00", 15) == "no mark"
 }
 
-// The ticket's rule, word for word, on a list of every start.
-fn plain_start(slot: Slot, limits: [List<Slot>], rank: Size) -> Int? {
+test "the start that's found is rounded, and not the one that the activity had" {
+  // It finds 10:21. From 10:05, the mark at 09:45 would be the nearer.
+  expect fitted("10:05-10:15", ["09:56-10:21"], step: 45) == "10:30-10:40"
+}
+
+test "rounding passes over a mark that breaks a limit which the fit keeps" {
+  expect fitted("09:00-10:00", ["00:00-12:05"], step: 15) == "12:15-13:15"
+  expect fitted("14:00-14:30", ["14:10-18:00"], step: 15) == "13:30-14:00"
+  expect fitted("09:00-10:00", ["00:00-12:05", ""], rank: 1, step: 15) == "12:15-13:15"
+  expect fitted("09:00-10:00", ["00:00-12:00", "11:00-12:05"], step: 15) == "12:15-13:15"
+  expect fitted("09:00-10:00", ["00:00-12:05 13:10-20:01"], step: 15) == "20:15-21:15"
+
+  // Nor is an activity rounded back to where it was.
+  expect fitted("12:00-13:00", ["12:00-12:01"], step: 15) == "12:15-13:15"
+}
+
+test "a lower fixer whose limits gave way has no say in rounding" {
+  expect fitted("09:00-10:00", ["00:00-12:08", "12:00-24:00"], step: 15) == "12:15-13:15"
+}
+
+test "if the limits leave time but no mark, the start isn't rounded" {
+  expect fitted("09:00-10:00", ["00:00-12:05 13:10-24:00"], step: 15) == "12:05-13:05"
+  expect fitted("09:00-10:00", ["00:00-12:05", "13:10-24:00"], step: 15) == "12:05-13:05"
+  expect fitted("09:00-09:10", ["00:00-23:46"], step: 15) == "23:46-23:56"
+  expect fitted("09:00-10:00", ["00:00-12:05 13:04-24:00"], step: 15) == "no room"
+}
+
+// The tickets' rules, word for word, on a list of every start.
+fn plain_start(slot: Slot, limits: [List<Slot>], rank: Size, step: Int) -> Int? {
   length = slot.end - slot.start
   var starts = List.filled_by(24 * 60 - length + 1, start => Int(start))
   for other, periods in limits {
@@ -65,7 +93,16 @@ fn plain_start(slot: Slot, limits: [List<Slot>], rank: Size) -> Int? {
     if other <= rank or not left.is_empty() { starts = left }
   }
 
-  starts.min_by(start => ((start - slot.start).abs(), start))
+  found = try starts.min_by(start => ((start - slot.start).abs(), start))
+  if found == slot.start { return found }
+
+  var rounded = (found + (step - 1) / 2) / step * step
+  if rounded + length > 24 * 60 { rounded -= step }
+  if starts.has(rounded) { return rounded }
+
+  // The limits outrank rounding, as NOTES.md says.
+  marks = starts.filter(start => start % step == 0)
+  marks.min_by(mark => ((mark - found).abs(), mark)) else found
 }
 
 // Its times are on the hour or a minute off, so that there are many ties and near misses.
@@ -77,13 +114,16 @@ fn any_slot(edit rng: Rng, max_hours: Int) -> Slot {
   }
 }
 
-test "a fit finds the same start as trying every minute does" (seed: Int) {
+test "a fit finds the same start as trying every minute does" (seed: Int, any_step: Step) {
   var rng = random.new(seed)
   slot = any_slot(edit rng, 6)
   limits = List.filled_by(5, _ => List.filled_by(rng.below(4), _ => any_slot(edit rng, 12)))
   for rank in 0..limits.size {
-    found = find_slot(slot, limits.map(periods => periods[..]), rank)
-    expect found.map(it => (Int(it.start), Int(it.end)))
-      == plain_start(slot, limits, rank).map(start => (start, start + slot.end - slot.start))
+    for step in [1, 2, 60, any_step] {
+      found = find_slot(slot, limits.map(periods => periods[..]), rank, step)
+      expect found.map(it => (Int(it.start), Int(it.end)))
+        == plain_start(slot, limits, rank, step)
+          .map(start => (start, start + slot.end - slot.start))
+    }
   }
 }

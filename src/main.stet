@@ -1,10 +1,11 @@
-// mediate [--timeout DURATION] [--max-rounds N] FIXERS [PLAN]
+// mediate [--timeout DURATION] [--max-rounds N] [--step MINUTES] FIXERS [PLAN]
 //
 // Circulates a day plan among the fixers. Only an accepted plan goes to standard output.
 import cli
 import io
 import sockets
 import ./accounts
+import ./fitting { Step }
 import ./fixers { Fixer }
 import ./merging
 import ./negotiations { Negotiation, Round }
@@ -36,10 +37,11 @@ data Options {
   plan: cli.FileOrDash?,    // the day plan (default: standard input)
   timeout: Timeout?,        // how long a fixer may take over one reply, such as 30s
   max_rounds: RoundCount?,  // give up after this many rounds
+  step: Step = 1,           // round the start that a fit finds to a multiple of this
 }
 
 Options is cli.Cli {
-  fixers as "FIXERS", plan as "PLAN", timeout as "--timeout DURATION"
+  fixers as "FIXERS", plan as "PLAN", timeout as "--timeout DURATION", step as "--step MINUTES"
 }
 
 type Timeout = Duration where it > 0s, "must be more than 0s"
@@ -71,15 +73,15 @@ spec fn was_circulated(plan: Plan) -> Bool {
 }
 
 // Whether this is the plan that the latest round's replies make.
-spec fn is_next(plan: Plan) -> Bool {
+spec fn is_next(plan: Plan, step: Step) -> Bool {
   last fixers.ask_all(_, given, _) returned answers
-    and identical(plan, merging.merge(given, answers).plan)
+    and identical(plan, merging.merge(given, answers, step).plan)
 }
 
 // Whether the fixers answered `plan`, and these were the rulings on their replies.
-spec fn took_place(plan: Plan, round: Round) -> Bool {
+spec fn took_place(plan: Plan, round: Round, step: Step) -> Bool {
   any fixers.ask_all(_, given, _) returned answers {
-    identical(given, plan) and identical(round, merging.merge(given, answers).rulings)
+    identical(given, plan) and identical(round, merging.merge(given, answers, step).rulings)
   }
 }
 
@@ -110,7 +112,7 @@ fn circulate(roster: [Fixer], first_plan: Plan, options: Options) -> Plan {
 
   // The fixers get the planner's plan, and then what each round makes of it, but no version twice.
   claim before fixers.ask_all(_, plan, _) {
-    if fixers.ask_all called { is_next(plan) } else { identical(plan, first_plan) }
+    if fixers.ask_all called { is_next(plan, options.step) } else { identical(plan, first_plan) }
   }
 
   claim before fixers.ask_all(_, plan, _) { not was_circulated(plan) }
@@ -118,10 +120,12 @@ fn circulate(roster: [Fixer], first_plan: Plan, options: Options) -> Plan {
   // An account is only given of rounds that took place, up to one that brought back an earlier
   // plan.
   claim before accounts.describe_cycle(cycle, _) {
-    is_next(cycle.plan)
+    is_next(cycle.plan, options.step)
       and was_circulated(cycle.plan)
       and cycle.first_round + cycle.rounds.size - 1 == fixers.ask_all.calls.size
-      and every index in 0..cycle.rounds.size { took_place(cycle.path[index], cycle.rounds[index]) }
+      and every index in 0..cycle.rounds.size {
+        took_place(cycle.path[index], cycle.rounds[index], options.step)
+      }
   }
 
   // Each fixer goes by its own name in the account.
@@ -153,7 +157,7 @@ fn circulate(roster: [Fixer], first_plan: Plan, options: Options) -> Plan {
     invariant fixers.ask_all.calls.size == negotiation.rounds.size
 
     invariant every index in 0..negotiation.rounds.size {
-      took_place(negotiation.path[index], negotiation.rounds[index])
+      took_place(negotiation.path[index], negotiation.rounds[index], options.step)
     }
 
     invariant every fixers.ask_all(_, given, _) returned _ {
@@ -165,7 +169,7 @@ fn circulate(roster: [Fixer], first_plan: Plan, options: Options) -> Plan {
       fail Failure { exit: :broken_fixer, message: "round {round}: {e.complaints.join("; ")}" }
     }
 
-    match negotiation.hear(answers) {
+    match negotiation.hear(answers, options.step) {
       none => {}
       some(:accepted(plan)) => return plan
       some(:deadlocked(cycle)) => fail Failure {

@@ -1,6 +1,6 @@
 // Decides which of one round's proposals are applied, and applies them. A fixer is known here by
 // its rank, which is its position in the order of precedence.
-import ./fitting { NoRoom }
+import ./fitting { NoRoom, Step }
 import ./plans { Plan }
 import ./replies { Proposal, Reply, Request }
 
@@ -39,12 +39,13 @@ spec fn is_fair(
   rank: Size,
   plan: Plan,
   earlier: [Ruling],
+  step: Step,
 ) -> Bool {
   reply = answers.get(rank) else return false
   :propose(request) = reply.verdict else return ruling is :approved
   match ruling {
     :approved => false
-    :applied(ours) => fitting.fit_all(request, answers, rank) returns fitted
+    :applied(ours) => fitting.fit_all(request, answers, rank, step) returns fitted
       and fitted == ours
       and every name, _ in ours.edits {
         not disturbs_pin(ours, plan, name) and every other in earlier {
@@ -52,12 +53,12 @@ spec fn is_fair(
         }
       }
     :left_out(asked, :no_room(crowded)) =>
-      asked == request and fitting.fit_all(request, answers, rank) fails crowded
+      asked == request and fitting.fit_all(request, answers, rank, step) fails crowded
     :left_out(asked, :pinned(name)) => asked == request
-      and fitting.fit_all(request, answers, rank) returns ours
+      and fitting.fit_all(request, answers, rank, step) returns ours
       and disturbs_pin(ours, plan, name)
     :left_out(asked, :outranked(winner, name)) => asked == request
-      and fitting.fit_all(request, answers, rank) returns ours
+      and fitting.fit_all(request, answers, rank, step) returns ours
       and earlier.get(winner) is some(:applied(theirs))
       and disagree_on(ours, theirs, name)
   }
@@ -86,11 +87,11 @@ pub spec fn leads_to(before: Plan, rulings: [Ruling], after: Plan) -> Bool {
     }
 }
 
-fn rule_on(answers: [Reply], rank: Size, plan: Plan, earlier: [Ruling]) -> Ruling {
-  claim is_fair(result, answers, rank, plan, earlier)
+fn rule_on(answers: [Reply], rank: Size, plan: Plan, earlier: [Ruling], step: Step) -> Ruling {
+  claim is_fair(result, answers, rank, plan, earlier, step)
 
   :propose(request) = answers[rank].verdict else return :approved
-  proposal = fitting.fit_all(request, answers, rank) catch e {
+  proposal = fitting.fit_all(request, answers, rank, step) catch e {
     return :left_out(request, :no_room(e))
   }
 
@@ -127,12 +128,12 @@ pub fn apply(edit plan: Plan, proposal: Proposal) {
 }
 
 // `answers` are the replies to `plan`, in order of precedence.
-pub fn merge(plan: Plan, answers: [Reply]) -> Merged {
+pub fn merge(plan: Plan, answers: [Reply], step: Step) -> Merged {
   // Each proposal is applied unless it has a fit with no room, or a pin or an applied proposal of
   // higher precedence is in its way.
   claim result.rulings.size == answers.size
   claim every rank in 0..answers.size {
-    is_fair(result.rulings[rank], answers, rank, plan, result.rulings[..rank])
+    is_fair(result.rulings[rank], answers, rank, plan, result.rulings[..rank], step)
   }
 
   // All of an applied proposal is in the new plan, and nothing else changes.
@@ -147,7 +148,7 @@ pub fn merge(plan: Plan, answers: [Reply]) -> Merged {
 
     invariant every name: Text { is_edited(rulings, name) or next.get(name) == plan.get(name) }
 
-    ruling = rule_on(answers, rank, plan, rulings)
+    ruling = rule_on(answers, rank, plan, rulings, step)
     if ruling is :applied(proposal) { apply(edit next, proposal) }
     rulings.push(ruling)
   }

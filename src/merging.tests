@@ -5,9 +5,9 @@ const call = "call 08:00 08:15 pinned\n"
 const day = "{call}run 09:00 10:00 movable\nlab 13:00 15:00 movable\n"
 
 // Returns the day after these replies, and what stood in the way of each.
-fn merge_texts(texts: [Str]) -> (Text, List<Obstacle?>) {
+fn merge_texts(texts: [Str], step: Step = 1) -> (Text, List<Obstacle?>) {
   plan = plans.parse(day)
-  merged = merge(plan, texts.map(text => replies.parse(plan, text)))
+  merged = merge(plan, texts.map(text => replies.parse(plan, text)), step)
   (plans.format(merged.plan), merged.rulings.map(obstacle_of))
 }
 
@@ -86,4 +86,20 @@ test "a proposal with no room is left out whole, whatever else is in its way" {
     "move lab 13:00\npropose",
     "{other}\navoid run 00:30 23:30\nfit run\npropose",
   ]) == (day, [none, :no_room(no_room)])
+}
+
+test "a rounded fit is a move to the rounded start" {
+  (fit, move) = each(
+    ("avoid run 00:00 11:05\nfit run", "move run 11:15"),
+    ("avoid call 00:00 08:01\nfit call", "move call 08:15"),
+  )
+  other = each("move run 11:15\npropose", "move run 11:05\npropose")
+  (fitting, moving) = ("{fit}\ndrop lab\npropose", "{move}\ndrop lab\npropose")
+  expect merge_texts([fitting, other], step: 15) == merge_texts([moving, other])
+  expect merge_texts([other, fitting], step: 15) == merge_texts([other, moving])
+}
+
+test "a fit that needn't move an activity holds it off the marks, even if it's pinned" {
+  expect merge_texts(["fit call\nfit run\npropose", "move run 09:10\npropose"], step: 50)
+    == (day, [none, :outranked(0, "run")])
 }

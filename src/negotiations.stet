@@ -1,4 +1,5 @@
 // Follows a plan from round to round, until it's accepted or comes around again.
+import ./fitting { Step }
 import ./merging { Ruling }
 import ./plans { Plan }
 import ./replies { Reply }
@@ -50,14 +51,15 @@ pub fn Negotiation.new(take plan: Plan) -> Negotiation {
 
 // Takes the replies to the current plan, in order of precedence. Returns none if there's a new plan
 // to circulate.
-pub fn Negotiation.hear(edit self, answers: [Reply]) -> Ending? {
+pub fn Negotiation.hear(edit self, answers: [Reply], step: Step) -> Ending? {
   claim (result is some(:accepted(_))) == every answer in answers { answer.verdict is :approve }
   claim if result is some(:accepted(plan)) { identical(plan, old @plan) }
-  claim result is some(:accepted(_)) or identical(@plan, merging.merge(old @plan, answers).plan)
+  claim result is some(:accepted(_))
+    or identical(@plan, merging.merge(old @plan, answers, step).plan)
   claim merging.keeps_pins(old @plan, @plan)
 
   claim identical(@path, old @path + [@plan])
-  claim identical(@rounds, old @rounds + [merging.merge(old @plan, answers).rulings])
+  claim identical(@rounds, old @rounds + [merging.merge(old @plan, answers, step).rulings])
 
   // It goes on just when the new plan is a version that the fixers haven't answered.
   claim if result is none {
@@ -71,7 +73,7 @@ pub fn Negotiation.hear(edit self, answers: [Reply]) -> Ending? {
       and identical(cycle.rounds, @rounds[cycle.first_round - 1..])
   }
 
-  merged = merging.merge(@plan, answers)
+  merged = merging.merge(@plan, answers, step)
   @seen[plans.format(@plan)] = @rounds.size
   @rounds.push(merged.rulings)
   if answers.all(answer => answer.verdict is :approve) {

@@ -7,7 +7,7 @@ fn play(rounds: [[Str]]) -> Text {
   var negotiation = Negotiation(plans.parse(day)), ending: Ending? = none
   for texts in rounds {
     expect ending is none
-    ending = negotiation.hear(texts.map(text => replies.parse(negotiation.plan, text)))
+    ending = negotiation.hear(texts.map(text => replies.parse(negotiation.plan, text)), step: 1)
   }
 
   match ending {

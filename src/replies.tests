@@ -152,7 +152,7 @@ test "whatever odd words a planner or a fixer gets into a plan, its text reads b
   } else {
     var plan = plans.parse(last_line)
     reply = parse(plan, "add {word} 09:00 10:00 {word}\npropose") catch _ { return }
-    plan = merging.merge(plan, [reply]).plan
+    plan = merging.merge(plan, [reply], step: 1).plan
     expect plan.size == 2 and plans.parse(plans.format(plan)) == plan
   }
 }
@@ -170,6 +170,6 @@ test "adding a line of a plan never gives it other times, or takes its pin away"
     return
   }
 
-  added = merging.merge(Map(), [reply]).plan["dock"]
+  added = merging.merge(Map(), [reply], step: 1).plan["dock"]
   expect (added.slot, added.is_pinned) == (slot, is_pinned)
 }
