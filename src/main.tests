@@ -369,6 +369,7 @@ fn play_fixer(story: Story, trouble: Trouble, delays: Delays) -> u8 {
 
 fn run_in(story: Story, trouble: Trouble, delays: Delays) -> CommandResult {
   limit = if trouble.max_rounds is some(rounds) { "--max-rounds {rounds} " } else { "" }
+  step = if story.step is some(minutes) { "--step {minutes} " } else { "" }
   var outcome = CommandResult {}
   scenarios.run(
     main,
@@ -376,7 +377,7 @@ fn run_in(story: Story, trouble: Trouble, delays: Delays) -> CommandResult {
     other_programs: _ => play_fixer(story, trouble, delays),
     () => {
       write_file("fixers", "f0: 0\nf1: 1\nf2: 2")
-      outcome = run_command("{limit}--timeout 1s fixers", input: story.rounds[0].plan)
+      outcome = run_command("{limit}{step}--timeout 1s fixers", input: story.rounds[0].plan)
     },
   )
 

@@ -1,11 +1,11 @@
 // A slow, plain model of the spec, on a small world. It shares no code with the program.
 import random { Rng }
 
-// There are three fixers, f0 to f2, and three activities, a0 to a2. Each activity starts at one of
-// three hours, so fixers often collide.
+// There are three fixers, f0 to f2, and three activities, a0 to a2. Each activity starts in one of
+// the day's first three minutes, so fixers often collide.
 pub type Index = Int where 0 <= it <= 2
 
-pub data Place { hour: Index, is_long: Bool = false, has_crew: Bool = false }
+pub data Place { minute: Index, is_long: Bool = false, has_crew: Bool = false }
 
 // An activity that isn't in the plan has no place.
 pub type Day = [Place?; 3]
@@ -13,15 +13,24 @@ pub type Day = [Place?; 3]
 // If the activity isn't in the plan, any of these adds it.
 pub type Change = delay | move_to(Index) | resize | drop | fit
 
-// While `activity` is at `hour`, or missing if that's none, a fixer wants to change it. It may want
-// to change the next activity too.
-pub data Habit { activity: Index, hour: Index?, change: Change, next: Change? }
+// While `activity` is at `minute`, or missing if that's none, a fixer wants to change it. It may
+// want to change the next activity too.
+pub data Habit { activity: Index, minute: Index?, change: Change, next: Change? }
 
-// A fixer rules out one of the three hours for `activity`: the one that it starts at, or one that's
-// `delay` hours on. So its limits change from round to round.
+// A fixer rules out one of the three minutes for `activity`: the one that it starts at, or one
+// that's `delay` minutes on. So its limits change from round to round.
 pub data Ban { activity: Index, delay: Index }
 
-pub data World { day: Day, pinned: Index?, fixers: [List<Habit>; 3], bans: [List<Ban>; 3] }
+// Of the three minutes, a step of 2 has marks on the first and the last, and 3 on the first alone.
+pub type Step = Int where 1 <= it <= 3
+
+pub data World {
+  day: Day,
+  pinned: Index?,
+  fixers: [List<Habit>; 3],
+  bans: [List<Ban>; 3],
+  step: Step? = none,
+}
 
 fn any_index(edit rng: Rng) -> Index { rng.below(3) }
 
@@ -40,13 +49,13 @@ pub fn busy_world(seed: Int) -> World {
     bans: [[], [], []],
   }
 
-  for edit place in world.day { place = Place { hour: any_index(edit rng) } }
+  for edit place in world.day { place = Place { minute: any_index(edit rng) } }
   for edit habits in world.fixers {
     for _ in 0..4 {
       next: Change? = if rng.below(3) == 0 { any_change(edit rng) } else { none }
       habits.push(Habit {
         activity: any_index(edit rng),
-        hour: Index.of(rng.below(4)),
+        minute: Index.of(rng.below(4)),
         change: any_change(edit rng),
         next,
       })
@@ -59,29 +68,34 @@ pub fn busy_world(seed: Int) -> World {
     }
   }
 
+  world.step = Step.of(rng.below(4))
   world
 }
 
 // A line of a proposal, and the place that it would give its activity.
 data Wish { activity: Index, place: Place?, line: Text }
 
-// A line of a reply that rules out the hours between `from` and `to`.
+// A line of a reply that rules out the minutes between `from` and `to`.
 pub data Limit { activity: Index, from: Int, to: Int }
 
 // A fit that found no time, and the limits of each fixer that it had to keep.
 pub data Squeeze { activity: Index, limits: List<(Text, List<Limit>)> }
 
-fn Limit.times(self, separator: Str) -> Text {
-  "{@from.zero_pad(2)}:00{separator}{@to.zero_pad(2)}:00"
-}
+fn clock(minute: Int) -> Text { "{(minute / 60).zero_pad(2)}:{(minute % 60).zero_pad(2)}" }
 
-fn Place.hours(self) -> Int {
+fn Limit.times(self, separator: Str) -> Text { "{clock(@from)}{separator}{clock(@to)}" }
+
+fn Place.length(self) -> Int {
   if @is_long { 2 } else { 1 }
 }
 
-fn Place.keeps(self, limit: Limit) -> Bool { @hour + @hours() <= limit.from or @hour >= limit.to }
+fn Place.keeps(self, limit: Limit) -> Bool {
+  @minute + @length() <= limit.from or @minute >= limit.to
+}
 
-fn Place.times(self, separator: Str) -> Text { "0{@hour}:00{separator}0{@hour + @hours()}:00" }
+fn Place.times(self, separator: Str) -> Text {
+  "{clock(@minute)}{separator}{clock(@minute + @length())}"
+}
 
 fn Place.details(self) -> Text {
   if @has_crew { " crew=ana" } else { "" }
@@ -89,7 +103,8 @@ fn Place.details(self) -> Text {
 
 // A fixer with no changes approves.
 fn World.changes(self, rank: Size, day: Day) -> List<(Index, Change)> {
-  habit = @fixers[rank].first_where(habit => day[habit.activity]?.hour == habit.hour) else return []
+  habit =
+    @fixers[rank].first_where(habit => day[habit.activity]?.minute == habit.minute) else return []
   var changes: List<(Index, Change)> = [(habit.activity, habit.change)]
   if habit.next is some(change) { changes.push(((habit.activity + 1) % 3, change)) }
   changes
@@ -100,23 +115,27 @@ fn World.limits(self, rank: Size, day: Day) -> List<Limit> {
   var limits = List<Limit>()
   for Ban { activity, delay } in @bans[rank] {
     now = day[activity] else continue
-    from = (now.hour + delay) % 3
+    from = (now.minute + delay) % 3
     limit = Limit { activity, from, to: from + 1 }
     if now.keeps(limit) or not changes.is_empty() { limits.push(limit) }
   }
 
-  // A fixer that fits an activity keeps it to the three hours.
+  // A fixer that fits an activity keeps it to the three minutes.
   for (activity, change) in changes {
     if change is :fit and day[activity] is some(now) {
-      limits.push(Limit { activity, from: 2 + now.hours(), to: 24 })
+      limits.push(Limit { activity, from: 2 + now.length(), to: 24 * 60 })
     }
   }
 
   limits
 }
 
+fn nearest(places: [Place], to: Place) -> Place? {
+  places.min_by(place => ((place.minute - to.minute).abs(), place.minute))
+}
+
 fn World.fit(self, rank: Size, day: Day, activity: Index, now: Place) -> Place {
-  var places = [0, 1, 2].map(hour => Place { ..now, hour })
+  var places = [0, 1, 2].map(minute => Place { ..now, minute })
   var kept = List<(Text, List<Limit>)>()
   for other in 0..3 {
     limits = @limits(other, day).filter(limit => limit.activity == activity)
@@ -125,24 +144,26 @@ fn World.fit(self, rank: Size, day: Day, activity: Index, now: Place) -> Place {
     if other <= rank and not limits.is_empty() { kept.push(("f{other}", limits)) }
   }
 
-  places.min_by(place => ((place.hour - now.hour).abs(), place.hour))
-    else fail Squeeze { activity, limits: kept }
+  found = nearest(places, now) else fail Squeeze { activity, limits: kept }
+  step = @step else return found
+  if found == now { return now }
+  nearest(places.filter(place => place.minute % step == 0), found) else found
 }
 
 fn wish_for(day: Day, activity: Index, change: Change) -> Wish {
   name = "a{activity}"
   now = day[activity] else {
-    hour: Index = if change is :move_to(wanted) { wanted } else { 0 }
-    place = Place { hour, is_long: change is :resize, has_crew: change is :drop }
+    minute: Index = if change is :move_to(wanted) { wanted } else { 0 }
+    place = Place { minute, is_long: change is :resize, has_crew: change is :drop }
     return Wish { activity, place, line: "add {name} {place.times(" ")}{place.details()}" }
   }
 
   match change {
-    :delay => wish_for(day, activity, :move_to((now.hour + 1) % 3))
-    :move_to(hour) => Wish {
+    :delay => wish_for(day, activity, :move_to((now.minute + 1) % 3))
+    :move_to(minute) => Wish {
       activity,
-      place: Place { ..now, hour },
-      line: "move {name} 0{hour}:00",
+      place: Place { ..now, minute },
+      line: "move {name} {clock(minute)}",
     }
     :resize => {
       place = Place { ..now, is_long: not now.is_long }
@@ -179,11 +200,11 @@ fn World.is_pinned(self, activity: Int) -> Bool {
 
 fn World.plan_text(self, day: Day) -> Text {
   var text = ""
-  for hour in 0..3 {
+  for minute in 0..3 {
     for activity, entry in day {
       place = entry else continue
       status = if @is_pinned(activity) { "pinned" } else { "movable" }
-      if place.hour == hour {
+      if place.minute == minute {
         text.add("a{activity} {place.times(" ")} {status}{place.details()}\n")
       }
     }
@@ -265,12 +286,15 @@ fn World.play_round(self, day: Day, number: Int) -> Round {
 
 // The rounds up to the first plan that comes around again, which round `first_round` began with. A
 // plan that everyone approves comes around again too.
-pub data Story { rounds: List<Round>, first_round: Int }
+pub data Story { rounds: List<Round>, first_round: Int, step: Step? }
 
 pub fn World.story(self) -> Story {
   var day = @day, history = List<Day>(), rounds = List<Round>()
   loop {
-    if history.find(day) is some(index) { return Story { rounds, first_round: index + 1 } }
+    if history.find(day) is some(index) {
+      return Story { rounds, first_round: index + 1, step: @step }
+    }
+
     history.push(day)
     round = @play_round(day, history.size)
     day = round.next
