@@ -4,8 +4,12 @@ set -eu
 . "$(dirname "$0")/helpers.sh"
 ln -s "$(dirname "$0")/../example" example
 
-# Runs them on the day in standard input, and expects this exit code.
-mediate() { expect_exit "$1" "$PROGRAM" --max-rounds 30 example/limits/fixers.txt; }
+# Runs them on the day in standard input, and expects this exit code. Any options follow it.
+mediate() {
+  wanted=$1
+  shift
+  expect_exit "$wanted" "$PROGRAM" --max-rounds 30 "$@" example/limits/fixers.txt
+}
 
 mediate 0 < example/early-meal.txt
 expect_text out 'briefing 07:30 07:45 pinned crew=all
@@ -13,6 +17,23 @@ brunch 10:30 11:00 pinned crew=all kind=meal
 furnace 11:00 12:30 movable crew=ben power=high
 treadmill 12:00 13:00 movable crew=ana power=high kind=exercise
 school-call 15:10 15:30 movable crew=ben link=video'
+
+mediate 0 --step 15 < example/early-meal.txt
+expect_text out 'briefing 07:30 07:45 pinned crew=all
+brunch 10:30 11:00 pinned crew=all kind=meal
+furnace 11:00 12:30 movable crew=ben power=high
+treadmill 12:00 13:00 movable crew=ana power=high kind=exercise
+school-call 15:15 15:35 movable crew=ben link=video'
+
+# The nearest mark to 15:10 is now 15:00, before the video window opens.
+mediate 0 --step 30 < example/early-meal.txt
+grep school-call out > call
+expect_text call 'school-call 15:30 15:50 movable crew=ben link=video'
+
+# The window has no mark at all, so the call isn't rounded.
+mediate 0 --step 60 < example/early-meal.txt
+grep school-call out > call
+expect_text call 'school-call 15:10 15:30 movable crew=ben link=video'
 
 # The furnace and the call first land together, and then the furnace makes way.
 mediate 0 < example/quiet-day.txt
@@ -95,9 +116,23 @@ END {
   }
 }
 END
+cat > off_mark.awk <<'END'
+NR == FNR { was[$1] = $2 }
+$2 != was[$1] && substr($2, 4) % 15 { print seed, $1, $2 }
+END
 for seed in $(seq 300); do
   awk -v seed="$seed" -f example/times.awk -f draw.awk > day
   mediate 0 < day
   awk -f example/times.awk -f faults.awk out > faults
   expect_text faults ''
+
+  mediate 0 --step 15 < day
+  awk -f example/times.awk -f faults.awk out > faults
+  expect_text faults ''
+  awk -v seed="$seed" -f off_mark.awk day out >> off_mark
 done
+
+# With a step, all that has moved is on a quarter hour, but for two calls. Their crew member is busy
+# from 15:30, so the limits leave only one start.
+expect_text off_mark '110 call 15:10
+208 call 15:10'

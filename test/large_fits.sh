@@ -20,6 +20,10 @@ END
 expect_exit 0 timeout 60 "$PROGRAM" --max-rounds 2 fixers day
 seq -f 'task-%06g 12:07 13:07 movable' 100000 | cmp - out
 
+# The nearest mark, 12:00, is ruled out.
+expect_exit 0 timeout 60 "$PROGRAM" --max-rounds 2 --step 15 fixers day
+seq -f 'task-%06g 12:15 13:15 movable' 100000 | cmp - out
+
 # However many fits have no room, the account names one.
 cat > fixers <<'END'
 power: awk -v periods='00:00 24:00' -v fits=1 -f limits.awk
@@ -42,3 +46,18 @@ expect_exit 1 timeout 60 "$PROGRAM" fixers day
 expect_text err "mediate: no agreement: round 1 left the plan as it was
 power objects, but there's no room for run: power rules out 00:00-00:01, 00:07-00:08, \
 00:14-00:15, 00:21-00:22, 00:28-00:29 and 749995 more"
+
+# As many again rule out every mark but the last, and leave each minute between two marks.
+echo 'run 09:00 09:01 movable' > day
+cat > marks.awk <<'END'
+function clock(minute) { return sprintf("%02d:%02d", minute / 60, minute % 60) }
+$2 == "09:00" {
+  for (i = 0; i < 750000; i++) print "avoid run", clock(i * 14 % 1438), clock(i * 14 % 1438 + 1)
+  print "fit run\npropose"
+  next
+}
+{ print "approve" }
+END
+echo 'power: awk -f marks.awk' > fixers
+expect_exit 0 timeout 60 "$PROGRAM" --step 2 fixers day
+expect_text out 'run 23:58 23:59 movable'
