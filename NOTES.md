@@ -7,6 +7,7 @@
 - **What if the limits leave time, but no mark?** The ticket says that a fit which moves an activity
   puts it on a mark. That would take breaking a limit that rule 8 keeps, if only a lower fixer's, or
   else "no room", against rule 9. So here the start isn't rounded, and nothing is said about it.
+  With `--step 15`, that leaves a call at 15:10 on 2 of the 300 days that the example is tried on.
 
 ## Rules that always hold
 1. A plan is accepted only when every fixer has approved that exact version.

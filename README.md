@@ -35,11 +35,21 @@ In the first round, power and exercise reply:
     fit treadmill
     propose the arrays are parked until 11:00
 
+A fit can give any minute. With `--step 15` it's rounded to a quarter hour, which moves the call:
+
+    $ tmp/mediate --step 15 example/limits/fixers.txt example/early-meal.txt
+    briefing 07:30 07:45 pinned crew=all
+    brunch 10:30 11:00 pinned crew=all kind=meal
+    furnace 11:00 12:30 movable crew=ben power=high
+    treadmill 12:00 13:00 movable crew=ana power=high kind=exercise
+    school-call 15:15 15:35 movable crew=ben link=video
+
 ## Using it
 
-    mediate [--timeout DURATION] [--max-rounds N] FIXERS [PLAN]
+    mediate [--timeout DURATION] [--max-rounds N] [--step MINUTES] FIXERS [PLAN]
 
 `--timeout 30s` limits each reply, and `--max-rounds` limits the run. Neither has a default.
+`--step` puts fitted activities on round times. It's from 1 to 60, and the default, 1, rounds nothing.
 
 **PLAN**, or standard input, has a line for each activity: a name, a start, an end, `pinned` or
 `movable`, and any other words that your fixers need. Times run from 00:00 to 24:00.
@@ -79,6 +89,13 @@ limits that must be kept leave no time, the run goes on, and an account of that 
 
     power objects, but there's no room for lab: comms rules out 12:00-24:00; power rules out 00:00-11:01
 
+**Marks** are the multiples of `--step`, counted from 00:00. A fit that moves an activity rounds the
+start that it found to the nearest mark, or the earlier of two, and is then like `move` to that mark.
+It passes over any mark at which the activity would end after 24:00, or break a limit that the fit
+kept. So after `avoid lab 00:00 12:05`, `--step 15` gives 12:15 and not 12:00. If that leaves no mark
+in the day, the start isn't rounded. Nor is a fit that leaves an activity where it is, or a time that
+the plan, `move` or `add` gives.
+
 Only an accepted plan goes to standard output. Everything else goes to standard error.
 
 | Exit code | Meaning |
@@ -100,9 +117,13 @@ These are proved, for any plan and whatever the fixers print:
   comments. A plan is accepted in the first round in which all the replies are read as approvals.
 - **Limits.** A reply has every limit that its fixer printed, and no other. An accepted plan breaks
   no limit that a fixer gave in approving it.
-- **Fits.** A fit changes only an activity's time, keeps its length, and gives the nearest start
+- **Fits.** A fit changes only an activity's time, keeps its length, and finds the nearest start
   that the rules above allow, or the earlier of two. It has no room just when no start in the day
   keeps the limits of its own fixer and of every higher one.
+- **Rounding.** A fit that moves an activity gives the mark nearest to the start that it found, or the
+  earlier of two, among those that keep the same limits and fit in the day. If there's no such mark,
+  if the activity needn't move or if the step is 1, it gives the start that it found. No step makes
+  it break a limit of its own fixer or a higher one, and no other edit is rounded.
 - **Order.** Each reply is read from its own fixer's output, and takes that fixer's place in the
   list, whenever it arrived.
 - **Whole proposals.** A proposal has every edit that its fixer printed, and no other. Every edit of
@@ -118,8 +139,8 @@ These are proved, for any plan and whatever the fixers print:
 
 The proofs stop here, and the rest is only tested:
 - **Text.** The proofs take as given what one line of a plan, a reply or the list of fixers means,
-  which lines are comments, and how a plan is written out. Opening the right files, and refusing a
-  stray CR or byte-order mark, are tested too.
+  which lines are comments, and how a plan is written out. Reading the options, opening the right
+  files, and refusing a stray CR or byte-order mark are tested too.
 - **Versions.** A version is a plan's text. That two plans with the same text have the same
   activities is tested, by reading printed plans back. The proof about fights assumes it.
 - **The account's words.** That covers turning the fights into lines, the round numbers in those
@@ -127,11 +148,13 @@ The proofs stop here, and the rest is only tested:
 - **Whole runs.** Generated runs are compared with a plain model, on each plan that's circulated,
   the exit code and every line that's printed. Each is run with two orders of arrival, and has to
   print the same. Their three fixers limit, fit, move, resize, add and drop three activities, break
-  in five ways and meet `--max-rounds`. It's these tests that show that a good reply isn't refused.
+  in five ways and meet `--max-rounds`, with and without a step. It's these tests that show that a
+  good reply isn't refused.
 - **Speed.** A script settles 100,000 activities, each with eight limits and a fit, in seconds.
 - **The examples.** The fixers that use limits settle 300 drawn days, with no rule broken and nobody
-  double-booked. They can still fail on a day that has a plan, as when the crew fixer picks the
-  wrong one of two activities to move.
+  double-booked. They also do with `--step 15`, where all that moves is on a mark but for two calls,
+  whose limits leave none. They can still fail on a day that has a plan, as when the crew fixer
+  picks the wrong one of two activities to move.
 - **Processes.** The proofs end at the call that runs a command. The scripts in test/ try real
   pipes, stray processes, replies that aren't UTF-8, the limit on output, a timeout and all three
   signals. They stop a fixer both while it's being sent the plan and afterward.
