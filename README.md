@@ -117,15 +117,15 @@ These are proved, for any plan and whatever the fixers print:
   comments. A plan is accepted in the first round in which all the replies are read as approvals.
 - **Limits.** A reply has every limit that its fixer printed, and no other. An accepted plan breaks
   no limit that a fixer gave in approving it.
-- **Fits.** A fit changes only an activity's time, keeps its length, and finds the nearest start
-  that the rules above allow, or the earlier of two. It has no room just when no start in the day
-  keeps the limits of its own fixer and of every higher one.
-- **Rounding.** A fit that moves an activity gives the mark nearest to the start that it found, or the
-  earlier of two, among those that keep the same limits and fit in the day. If there's no such mark,
-  if the activity needn't move or if the step is 1, it gives the start that it found. No step makes
-  it break a limit of its own fixer or a higher one, and no other edit is rounded.
-- **Order.** Each reply is read from its own fixer's output, and takes that fixer's place in the
-  list, whenever it arrived.
+- **Fits.** A fit keeps the activity's length, and finds the nearest start that the limits allow, as
+  described above. It has no room just when no start in the day keeps the limits of its own fixer
+  and of every higher one.
+- **Rounding.** A fit that moves an activity takes the mark nearest to the start that it found, or
+  the earlier of two. Only marks that keep the same limits and leave the activity within the day
+  count. If there are none, the start isn't rounded. Nothing else is ever rounded, and a step of 1
+  changes nothing.
+- **Order.** Each reply is read from its own fixer's output, and keeps that fixer's precedence,
+  whenever it arrived.
 - **Whole proposals.** A proposal has every edit that its fixer printed, and no other. Every edit of
   an applied proposal is in the next plan that's circulated, and nothing else in it changes.
 - **Precedence.** A proposal is applied exactly when all of its fits have room, and neither a pin
@@ -133,14 +133,18 @@ These are proved, for any plan and whatever the fixers print:
 - **Pins.** Pinned activities are unchanged in every plan that's circulated or accepted.
 - **Stopping.** No version is circulated twice. The rounds end without a plan only if a version
   comes around again, a round lacks a usable reply, or `--max-rounds` have been played.
-- **The cycle.** An account is made from the run's last rounds, with their real numbers. They lead
-  from a version back to that version. The fights that are found in them pair a fixer with an
-  activity just when its applied edit changed that activity.
+- **Fights.** An account is made from the run's last rounds, which lead from a version back to that
+  version. A fixer counts as fighting over an activity just when its edit was applied in one of
+  those rounds, and changed that activity.
 
 The proofs stop here, and the rest is only tested:
 - **Text.** The proofs take as given what one line of a plan, a reply or the list of fixers means,
-  which lines are comments, and how a plan is written out. Reading the options, opening the right
-  files, and refusing a stray CR or byte-order mark are tested too.
+  which lines are comments, and how a plan is written out. So it's only tested that `move` and `fit`
+  start from the activity as the plan has it, and keep its other words. The same goes for reading
+  the options, opening the right files, and refusing a stray CR or byte-order mark.
+- **Who comes first.** The rules above hold for the order in which a round takes the fixers. It's
+  only tested that this is their order in FIXERS.
+- **Good input.** It's only tested that a good plan, list of fixers or reply isn't refused.
 - **Versions.** A version is a plan's text. That two plans with the same text have the same
   activities is tested, by reading printed plans back. The proof about fights assumes it.
 - **The account's words.** That covers turning the fights into lines, the round numbers in those
@@ -148,13 +152,12 @@ The proofs stop here, and the rest is only tested:
 - **Whole runs.** Generated runs are compared with a plain model, on each plan that's circulated,
   the exit code and every line that's printed. Each is run with two orders of arrival, and has to
   print the same. Their three fixers limit, fit, move, resize, add and drop three activities, break
-  in five ways and meet `--max-rounds`, with and without a step. It's these tests that show that a
-  good reply isn't refused.
+  in five ways and meet `--max-rounds`, with and without a step.
 - **Speed.** A script settles 100,000 activities, each with eight limits and a fit, in seconds.
 - **The examples.** The fixers that use limits settle 300 drawn days, with no rule broken and nobody
   double-booked. They also do with `--step 15`, where all that moves is on a mark but for two calls,
   whose limits leave none. They can still fail on a day that has a plan, as when the crew fixer
-  picks the wrong one of two activities to move.
+  picks the wrong one of two activities to move, or rounding one call leaves no room for another.
 - **Processes.** The proofs end at the call that runs a command. The scripts in test/ try real
   pipes, stray processes, replies that aren't UTF-8, the limit on output, a timeout and all three
   signals. They stop a fixer both while it's being sent the plan and afterward.
