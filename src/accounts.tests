@@ -1,19 +1,22 @@
+import tasks
 import ./negotiations { Negotiation }
 import ./replies
 
 const day = "call 08:00 08:15 pinned\nrun 09:00 10:00 movable\nlab 13:00 15:00 movable\n"
 
-// Plays the replies of power, exercise and comms, as far as each round lists them.
-fn account_of(rounds: [[Str]]) -> Text {
-  var negotiation = Negotiation(plans.parse(day))
+// Plays the replies that each round lists, in order of precedence.
+fn cycle_of(plan: Str, rounds: [[Str]]) -> Cycle {
+  var negotiation = Negotiation(plans.parse(plan))
   for texts in rounds {
     answers = texts.map(text => replies.parse(negotiation.plan, text))
-    if negotiation.hear(answers, step: 1) is some(:deadlocked(cycle)) {
-      return describe_cycle(cycle, ["power", "exercise", "comms"])
-    }
+    if negotiation.hear(answers, step: 1) is some(:deadlocked(cycle)) { return cycle }
   }
 
   panic("these rounds don't form a cycle")
+}
+
+fn account_of(rounds: [[Str]], plan: Str = day) -> Text {
+  describe_cycle(cycle_of(plan, rounds), ["power", "exercise", "comms"])
 }
 
 test "a fight is told without what was settled before it" {
@@ -131,4 +134,23 @@ test "a fight of fits is told as moves" {
       round 1: power moves it from 09:00-10:00 to 11:00-12:00 (in shadow)
       round 2: exercise moves it from 11:00-12:00 to 09:00-10:00 (too near lunch)
     """
+}
+
+// A line for each of these activities, with its name in place of NAME.
+fn lines_for(names: [Text], pattern: Str) -> Text {
+  names.map(name => pattern.replace("NAME", name) + "\n").join("")
+}
+
+test "a reason that names all 2,000 activities is told whole, in a few megabytes" {
+  names = List.filled_by(2000, index => "task-{index.zero_pad(6)}")
+  plan = lines_for(names, "NAME 09:00 10:00 movable")
+  reason = "no power for {names.join(" ")}"
+  later = lines_for(names, "move NAME 11:00") + "propose {reason}"
+  sooner = lines_for(names, "move NAME 09:00") + "propose"
+  account = tasks.isolated(limits: tasks.Limits { memory: 16 << 20 }, () => {
+    account_of([[later, "approve"], ["approve", sooner]], plan)
+  })
+
+  told = "  round 1: power moves it from 09:00-10:00 to 11:00-12:00 ({reason})"
+  expect account.lines().count(line => line == told) == 3
 }
