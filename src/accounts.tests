@@ -154,3 +154,57 @@ test "a reason that names all 2,000 activities is told whole, in a few megabytes
   told = "  round 1: power moves it from 09:00-10:00 to 11:00-12:00 ({reason})"
   expect account.lines().count(line => line == told) == 3
 }
+
+// The parts of a fight's input that may be very long.
+type Bulk = reason | activity_name | details | limits | fixer_name
+
+// 100 KB of this piece if `part` is the long one, and otherwise nothing.
+fn Bulk.filler(self, part: Bulk, piece: Str) -> Text {
+  if self == part { piece.repeat(100_000 / piece.size) } else { "" }
+}
+
+data Quarrel { plan: Text, fixers: List<Text>, rounds: List<List<Text>> }
+
+// The first fixer moves every activity, while each lower one asks for `edit_line` on its share of
+// them. Then the lower ones move them back.
+fn quarrel(bulk: Bulk, activities: Size, lower_fixers: Size, edit_line: Str) -> Quarrel {
+  first = "run{bulk.filler(:activity_name, "x")}"
+  rest = List.filled_by(activities - 1, index => "task-{index}")
+  names = [first] + rest
+  details = bulk.filler(:details, " note={"x".repeat(100)}")
+  plan = "{first} 09:00 10:00 movable{details}\n" + lines_for(rest, "NAME 09:00 10:00 movable")
+
+  opening = lines_for(names, "move NAME 11:00")
+    + bulk.filler(:limits, "avoid run 00:00 01:00\n")
+    + "propose {bulk.filler(:reason, "dark ")}"
+  var fixers: List<Text> = ["power{bulk.filler(:fixer_name, "x")}"]
+  var there: List<Text> = [opening], back: List<Text> = ["approve"]
+  for index in 0..lower_fixers {
+    share = if lower_fixers == 1 { names[..] } else { names[index % activities..][..1] }
+    fixers.push("fixer-{index}")
+    there.push(lines_for(share, edit_line) + "propose")
+    back.push(lines_for(share, "move NAME 09:00") + "propose")
+  }
+
+  Quarrel { plan, fixers, rounds: [there, back] }
+}
+
+fn Quarrel.input_size(self) -> Int {
+  @plan.size + @fixers.join("").size + @rounds.sum(texts => texts.join("").size)
+}
+
+// A copy of the long part for each activity, fixer or line would take at least 7 MB.
+test "a fight takes memory in proportion to its input, whichever part of that is long" {
+  set_time_limit(120s)
+  edit_line = each("move NAME 11:00", "move NAME 12:00", "avoid NAME 00:00 24:00\nfit NAME")
+  (activities, lower_fixers, in_detail) = each((100, 1, 3), (1, 100, 1), (100, 100, 100))
+  given = quarrel(each(Bulk.all), activities, lower_fixers, edit_line)
+  rounds = given.rounds.map(texts => texts.map(text => text[..]))
+  limits = tasks.Limits { memory: 1_000_000 + 20 * given.input_size() }
+  told = tasks.isolated(limits, () => {
+    cycle = cycle_of(given.plan, rounds.map(texts => texts[..]))
+    describe_cycle(cycle, given.fixers).lines().count(line => line.starts_with("  round 1: power"))
+  })
+
+  expect told == in_detail
+}
