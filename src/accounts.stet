@@ -12,11 +12,15 @@ const fights_in_detail = 3
 // If a fit with no room had to avoid more of one fixer's periods than this, the rest are counted.
 const periods_in_detail = 5
 
-// What one fixer did to one activity in the cycle: its first change, and how many it made in all.
-data Part { first_change: Text, changes: Int = 0 }
+// A cycle, and the fixers' names in order of precedence.
+pub data Account { cycle: Cycle, fixers: List<Text> }
 
-// The part of each fixer that changed an activity, by the fixer's name.
-type Fight = Map<Text, Part>
+// What one fixer did to one activity in the cycle: its first change, and how many it made in all.
+// The reason is borrowed, since one reply may give it for every activity in the plan.
+data Part { round: Int, first_change: Text, reason: Str, changes: Int = 0 }
+
+// The part of each fixer that changed an activity, by the fixer's rank.
+type Fight = Map<Size, Part>
 
 // The fight over each activity, by the activity's name.
 type Fights = Map<Text, Fight>
@@ -32,84 +36,69 @@ fn reason_in_parentheses(reason: Str) -> Text {
 }
 
 // Whether one of these rulings applied an edit of this fixer's to the activity.
-spec fn was_edited_by(round: [Ruling], fixers: [Text], fixer: Text, activity: Text) -> Bool {
-  any rank in 0..round.size {
-    fixers.get(rank) == fixer and round[rank] is :applied(proposal) and proposal.edits.has(activity)
-  }
+spec fn was_edited_by(round: [Ruling], fixer: Size, activity: Text) -> Bool {
+  round.get(fixer) is some(:applied(proposal)) and proposal.edits.has(activity)
 }
 
 // Whether an edit of this fixer's changed the activity in one of the cycle's first rounds.
-spec fn was_changed_by(
-  cycle: Cycle,
-  rounds: Int,
-  fixers: [Text],
-  fixer: Text,
-  activity: Text,
-) -> Bool {
+spec fn was_changed_by(cycle: Cycle, rounds: Int, fixer: Size, activity: Text) -> Bool {
   any index in 0..min(rounds, cycle.rounds.size) {
     cycle.path[index].get(activity) != cycle.path[index + 1].get(activity)
-      and was_edited_by(cycle.rounds[index], fixers, fixer, activity)
+      and was_edited_by(cycle.rounds[index], fixer, activity)
   }
 }
 
-spec fn is_listed(fights: Fights, activity: Text, fixer: Text) -> Bool {
+spec fn is_listed(fights: Fights, activity: Text, fixer: Size) -> Bool {
   fights.get(activity) is some(fight) and fight.has(fixer)
 }
 
 // Adds what each fixer changed in a round that led from `before` to `after`.
-fn note_changes(
-  edit fights: Fights,
-  round: Round,
-  number: Int,
-  fixers: [Text],
-  before: Plan,
-  after: Plan,
-) {
-  claim every activity: Text, fixer: Text {
+fn note_changes(edit fights: Fights, round: Round, number: Int, before: Plan, after: Plan) {
+  from round
+
+  claim every activity: Text, fixer: Size {
     is_listed(fights, activity, fixer)
       == (is_listed(old fights, activity, fixer)
-        or (before.get(activity) != after.get(activity)
-          and was_edited_by(round, fixers, fixer, activity)))
+        or (before.get(activity) != after.get(activity) and was_edited_by(round, fixer, activity)))
   }
 
   for rank, ruling in round {
-    invariant every activity: Text, fixer: Text {
+    invariant every activity: Text, fixer: Size {
       is_listed(fights, activity, fixer)
         == (is_listed(old fights, activity, fixer)
           or (before.get(activity) != after.get(activity)
-            and was_edited_by(round[..rank], fixers, fixer, activity)))
+            and was_edited_by(round[..rank], fixer, activity)))
     }
 
     :applied(proposal) = ruling else continue
     spec so_far = fights
     for name, _ in proposal.edits {
-      invariant every activity: Text, fixer: Text {
+      invariant every activity: Text, fixer: Size {
         is_listed(fights, activity, fixer)
           == (is_listed(so_far, activity, fixer)
             or (before.get(activity) != after.get(activity)
-              and fixers.get(rank) == fixer
+              and fixer == rank
               and proposal.edits.has(activity)
               and not _rest.has(activity)))
       }
 
       if after.get(name) == before.get(name) { continue }
-      change =
-        describe_change(before.get(name), after.get(name)) + reason_in_parentheses(proposal.reason)
-      first_change = "round {number}: {fixers[rank]} {change}"
+      first_change = describe_change(before.get(name), after.get(name))
+      part = Part { round: number, first_change, reason: proposal.reason }
       edit fight = fights.get_or_insert(name, Map())
-      fight.get_or_insert(fixers[rank], Part { first_change }).changes += 1
+      fight.get_or_insert(rank, part).changes += 1
     }
   }
 }
 
 // Replays the cycle. It ends with the plan that it began with, so every change in it gets undone.
-fn find_fights(cycle: Cycle, fixers: [Text]) -> Fights {
+fn find_fights(cycle: Cycle) -> Fights {
   // A fixer is listed under an activity just when it changed that activity in the cycle. The two
   // plans in the condition have one text, and plans.tests checks that such plans are equal.
   claim if cycle.path[0] == cycle.plan {
-    every activity: Text, fixer: Text {
+    every activity: Text, fixer: Size {
       is_listed(result, activity, fixer)
-        == was_changed_by(cycle, cycle.rounds.size, fixers, fixer, activity)
+        == was_changed_by(cycle, cycle.rounds.size, fixer, activity)
     }
   }
 
@@ -120,8 +109,8 @@ fn find_fights(cycle: Cycle, fixers: [Text]) -> Fights {
     }
 
     invariant if cycle.path[0] == cycle.plan {
-      every activity: Text, fixer: Text {
-        is_listed(fights, activity, fixer) == was_changed_by(cycle, index, fixers, fixer, activity)
+      every activity: Text, fixer: Size {
+        is_listed(fights, activity, fixer) == was_changed_by(cycle, index, fixer, activity)
       }
     }
 
@@ -139,7 +128,7 @@ fn find_fights(cycle: Cycle, fixers: [Text]) -> Fights {
       if ruling is :applied(proposal) { merging.apply(edit plan, proposal) }
     }
 
-    note_changes(edit fights, round, cycle.first_round + index, fixers, given, plan)
+    note_changes(edit fights, round, cycle.first_round + index, given, plan)
   }
 
   fights
@@ -155,26 +144,24 @@ fn headline(activity: Str, fighters: [Text]) -> Text {
   "{list_in_words(fighters)} keep undoing each other's changes to {activity}:"
 }
 
-fn describe_part(part: Part) -> Text {
-  if part.changes == 1 { return part.first_change }
-  "{part.first_change}, and changes it {(part.changes - 1).with_noun("more time", "more times")}"
+fn describe_part(fixer: Str, part: Part) -> Text {
+  first = "round {part.round}: {fixer} {part.first_change}{reason_in_parentheses(part.reason)}"
+  if part.changes == 1 { return first }
+  "{first}, and changes it {(part.changes - 1).with_noun("more time", "more times")}"
 }
 
-fn describe_fights(fights: Fights) -> List<Text> {
-  var lines = List<Text>()
+fn tell_fights(fights: Fights, fixers: [Text], say: fn(Str)) {
   for _, group in fights.entry_list().group_by(fight => fight.value.keys().sorted()) {
     for fight in group.first_items(fights_in_detail) {
-      lines.push(headline(fight.key, fight.value.keys()))
-      for _, part in fight.value { lines.push("  {describe_part(part)}") }
+      say(headline(fight.key, fight.value.keys().map(rank => fixers[rank])))
+      for rank, part in fight.value { say("  {describe_part(fixers[rank], part)}") }
     }
 
     if group.size > fights_in_detail {
       others = group[fights_in_detail..].map(fight => fight.key)
-      lines.push("and the same goes for {list_in_words(others)}")
+      say("and the same goes for {list_in_words(others)}")
     }
   }
-
-  lines
 }
 
 fn describe_periods(periods: [Slot]) -> Text {
@@ -209,44 +196,43 @@ fn describe_obstacle(obstacle: Obstacle, fixers: [Text]) -> Text {
 
 // Has a line for each obstacle that a fixer met, and for each fixer that only asked for what the
 // plan already had.
-fn describe_objections(cycle: Cycle, fixers: [Text], fights: Fights) -> List<Text> {
+fn tell_objections(cycle: Cycle, fixers: [Text], fights: Fights, say: fn(Str)) {
   fighters = Set.of(fights.values().flat_map(fight => fight.keys()))
-  var lines = List<Text>(), described = Set<(Size, Text)>()
+  var described = Set<(Size, Text)>()
   for round in cycle.rounds {
     for rank, ruling in round {
       (reason, setback) = match ruling {
         :left_out(request, obstacle) =>
           (reason_in_parentheses(request.reason), describe_obstacle(obstacle, fixers))
-        :applied(proposal) if not fighters.has(fixers[rank]) =>
+        :applied(proposal) if not fighters.has(rank) =>
           (reason_in_parentheses(proposal.reason), "its proposal changes nothing")
         :applied(_) | :approved => continue
       }
 
       gist = if ruling is :left_out(_, :no_room(crowded)) { gist_of(crowded) } else { setback }
-      if described.add((rank, gist)) { lines.push("{fixers[rank]} objects{reason}, but {setback}") }
+      if described.add((rank, gist)) { say("{fixers[rank]} objects{reason}, but {setback}") }
     }
   }
-
-  lines
 }
 
-fn summary(cycle: Cycle) -> Text {
+pub fn summary(cycle: Cycle) -> Text {
   first = cycle.first_round
   last = first + cycle.rounds.size - 1
-  if last == first { return "round {last} left the plan as it was" }
-  "round {last} brought back the plan that round {first} began with"
+  if last == first { return "no agreement: round {last} left the plan as it was" }
+  "no agreement: round {last} brought back the plan that round {first} began with"
 }
 
-// `fixers` are the fixers' names, in order of precedence.
-pub fn describe_cycle(cycle: Cycle, fixers: [Text]) -> Text {
+// Passes `say` each line that follows the summary. The lines aren't gathered, since many of them
+// may give the same long reason.
+pub fn Account.tell(self, say: fn(Str)) {
   // The fights that are put into words are this cycle's, among these fixers.
-  claim before describe_fights(told) { identical(told, find_fights(cycle, fixers)) }
+  claim before tell_fights(told, names, _) {
+    identical(told, find_fights(@cycle)) and names == @fixers
+  }
 
-  var lines: List<Text> = ["no agreement: {summary(cycle)}"]
-  fights = find_fights(cycle, fixers)
-  lines.append(describe_fights(fights))
-  lines.append(describe_objections(cycle, fixers, fights))
-  lines.join("\n")
+  fights = find_fights(@cycle)
+  tell_fights(fights, @fixers, say)
+  tell_objections(@cycle, @fixers, fights, say)
 }
 
 // `answers` are the replies in the last round, where at least one fixer didn't approve.

@@ -16,7 +16,10 @@ fn cycle_of(plan: Str, rounds: [[Str]]) -> Cycle {
 }
 
 fn account_of(rounds: [[Str]], plan: Str = day) -> Text {
-  describe_cycle(cycle_of(plan, rounds), ["power", "exercise", "comms"])
+  account = Account { cycle: cycle_of(plan, rounds), fixers: ["power", "exercise", "comms"] }
+  var text = summary(account.cycle)
+  account.tell(line => text.add("\n{line}"))
+  text
 }
 
 test "a fight is told without what was settled before it" {
@@ -203,7 +206,12 @@ test "a fight takes memory in proportion to its input, whichever part of that is
   limits = tasks.Limits { memory: 1_000_000 + 20 * given.input_size() }
   told = tasks.isolated(limits, () => {
     cycle = cycle_of(given.plan, rounds.map(texts => texts[..]))
-    describe_cycle(cycle, given.fixers).lines().count(line => line.starts_with("  round 1: power"))
+    var count = 0
+    Account { cycle, fixers: given.fixers }.tell(line => {
+      if line.starts_with("  round 1: power") { count += 1 }
+    })
+
+    count
   })
 
   expect told == in_detail

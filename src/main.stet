@@ -4,7 +4,7 @@
 import cli
 import io
 import sockets
-import ./accounts
+import ./accounts { Account }
 import ./fitting { Step }
 import ./fixers { Fixer }
 import ./merging
@@ -55,8 +55,8 @@ table Exit      | code: u8 {
   output_lost   | 5
 }
 
-// Why a run ends without printing a plan.
-data Failure { exit: Exit, message: Text }
+// Why a run ends without printing a plan. Any account is told after the message.
+data Failure { exit: Exit, message: Text, account: Account? = none }
 
 fn read_input<T: Owned>(file: Path?, name: Str, parse: fn(Str) -> T fails plans.BadLine) -> T {
   bytes = io.reader_or_stdin(file).read_all() catch e {
@@ -119,7 +119,7 @@ fn circulate(roster: [Fixer], first_plan: Plan, options: Options) -> Plan {
 
   // An account is only given of rounds that took place, up to one that brought back an earlier
   // plan.
-  claim before accounts.describe_cycle(cycle, _) {
+  claim if fails Failure { account: some(Account { cycle, .. }), .. } {
     is_next(cycle.plan, options.step)
       and was_circulated(cycle.plan)
       and cycle.first_round + cycle.rounds.size - 1 == fixers.ask_all.calls.size
@@ -129,15 +129,15 @@ fn circulate(roster: [Fixer], first_plan: Plan, options: Options) -> Plan {
   }
 
   // Each fixer goes by its own name in the account.
-  claim before accounts.describe_cycle(_, labels) {
+  claim if fails Failure { account: some(Account { fixers: labels, .. }), .. } {
     labels.size == roster.size
       and every rank in 0..roster.size { labels[rank] == roster[rank].name }
   }
 
   // The run ends without a plan for just these three reasons.
-  claim if fails Failure { exit, message } {
+  claim if fails Failure { exit, message, account } {
     match exit {
-      :deadlocked => last accounts.describe_cycle returned account and message == account
+      :deadlocked => account is some(told) and message == accounts.summary(told.cycle)
       :broken_fixer => fixers.ask_all failed _
       :out_of_rounds => options.max_rounds is some(limit) and fixers.ask_all.calls.size == limit
       :bad_input | :output_lost => false
@@ -174,7 +174,8 @@ fn circulate(roster: [Fixer], first_plan: Plan, options: Options) -> Plan {
       some(:accepted(plan)) => return plan
       some(:deadlocked(cycle)) => fail Failure {
         exit: :deadlocked,
-        message: accounts.describe_cycle(cycle, names),
+        message: accounts.summary(cycle),
+        account: Account { cycle, fixers: names },
       }
     }
 
@@ -214,6 +215,7 @@ fn main() -> u8 {
   options = cli.read<Options>("mediate") catch e { return cli.report(e) }
   run(options) catch failure {
     io.print_error("mediate: {failure.message}")
+    if failure.account is some(account) { account.tell(line => io.print_error(line)) }
     return failure.exit.code
   }
 
