@@ -7,8 +7,9 @@ pub type Minute = Int where 0 <= it <= minutes_per_day
 
 pub data Slot { start: Minute, end: Minute } where start < end
 
-// The details, such as `crew=ana` or `watts=900`, only mean something to the fixers.
-pub data Activity { slot: Slot, is_pinned: Bool = false, details: List<Text> = [] }
+// The details, such as `crew=ana` or `watts=900`, only mean something to the fixers. They're
+// shared, since every edit that moves an activity holds a copy of it.
+pub data Activity { slot: Slot, is_pinned: Bool = false, details: Frozen<List<Text>> }
 
 // The activities, by name.
 pub type Plan = Map<Text, Activity>
@@ -94,7 +95,7 @@ fn parse_activity(words: [Str]) -> (Text, Activity) {
     else => fail Problem.bad_status
   }
 
-  details = words[4..].map(word => copy word)
+  details = Frozen.of(words[4..].map(word => copy word))
   (name, Activity { slot: parse_slot(start, end), is_pinned, details })
 }
 

@@ -48,7 +48,7 @@ test "a slot keeps its length when it moves, and stays inside the day" {
 test "a plan has one text, which reads back as that plan" (rows: List<(Slot, Bool, List<u8>)>) {
   var pairs = List<(Text, Activity)>()
   for index, (slot, is_pinned, numbers) in rows {
-    details = numbers.map(number => "watts={number}")
+    details = Frozen.of(numbers.map(number => "watts={number}"))
     pairs.push(("task-{index}", Activity { slot, is_pinned, details }))
   }
 

@@ -65,7 +65,7 @@ fn parse_edit(plan: Plan, words: [Str]) -> (Text, Wish) {
 
       // Here the word would only be a detail, so the activity would look pinned and still move.
       if words.get(4) is some("pinned") { fail Problem.added_as_pinned }
-      details = words[4..].map(word => copy word)
+      details = Frozen.of(words[4..].map(word => copy word))
       (name, :exact(:place(Activity { slot: plans.parse_slot(start, end), details })))
     }
     ["drop", name] => {

@@ -5,7 +5,7 @@ fn read_reply(text: Str) -> Reply {
 }
 
 fn placed(start: Str, end: Str, details: List<Text> = []) -> Wish {
-  :exact(:place(Activity { slot: plans.parse_slot(start, end), details }))
+  :exact(:place(Activity { slot: plans.parse_slot(start, end), details: Frozen.of(details) }))
 }
 
 test "an approval may come with comments and blank lines" {
@@ -163,7 +163,7 @@ test "adding a line of a plan never gives it other times, or takes its pin away"
   is_pinned: Bool,
   watts: List<u8>,
 ) {
-  details = watts.map(number => "watts={number}")
+  details = Frozen.of(watts.map(number => "watts={number}"))
   written = Map.of_pairs<Text, Activity>([("dock", Activity { slot, is_pinned, details })])
   reply = read_reply("add {plans.format(written)}propose") catch _ {
     expect is_pinned
