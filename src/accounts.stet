@@ -1,6 +1,6 @@
 // Tells the planner why there's no plan. What a fixer does again and again is told once, so a
 // long cycle still has a short account.
-import ./fitting { NoRoom }
+import ./fitting { NoRoom, RuledOut }
 import ./merging { Obstacle, Ruling }
 import ./negotiations { Cycle, Round }
 import ./plans { Activity, Plan, Slot }
@@ -8,9 +8,6 @@ import ./replies { Reply }
 
 // If the same fixers fight over more activities than this, the rest are only named.
 const fights_in_detail = 3
-
-// If a fit with no room had to avoid more of one fixer's periods than this, the rest are counted.
-const periods_in_detail = 5
 
 // A cycle, and the fixers' names in order of precedence.
 pub data Account { cycle: Cycle, fixers: List<Text> }
@@ -164,26 +161,31 @@ fn tell_fights(fights: Fights, fixers: [Text], say: fn(Str)) {
   }
 }
 
-fn describe_periods(periods: [Slot]) -> Text {
-  var parts = periods.first_items(periods_in_detail).map(period => "{period}")
-  if periods.size > periods_in_detail { parts.push("{periods.size - periods_in_detail} more") }
+fn describe_periods(periods: RuledOut) -> Text {
+  var parts = periods.first.map(period => "{period}")
+  if periods.count > parts.size { parts.push("{periods.count - parts.size} more") }
   list_in_words(parts)
 }
 
 fn describe_no_room(crowded: NoRoom, fixers: [Text]) -> Text {
   var parts = List<Text>()
   for rank, periods in crowded.limits {
-    if periods.is_empty() { continue }
+    if periods.count == 0 { continue }
     parts.push("{fixers[rank]} rules out {describe_periods(periods)}")
   }
 
   "there's no room for {crowded.activity}: {parts.join("; ")}"
 }
 
-// Periods may shift from round to round. It's still the same obstacle if the activity and the
+// Periods may shift from round to round. It's still the same lack of room if the activity and the
 // fixers that limit it are the same.
-fn gist_of(crowded: NoRoom) -> Text {
-  "{crowded.activity} {crowded.limits.map(periods => periods.is_empty())}"
+fn gist_of(obstacle: Obstacle) -> Text {
+  match obstacle {
+    :no_room(crowded) =>
+      "no room {crowded.activity} {crowded.limits.map(periods => periods.count == 0)}"
+    :pinned(activity) => "pinned {activity}"
+    :outranked(winner, activity) => "outranked {winner} {activity}"
+  }
 }
 
 fn describe_obstacle(obstacle: Obstacle, fixers: [Text]) -> Text {
@@ -209,7 +211,7 @@ fn tell_objections(cycle: Cycle, fixers: [Text], fights: Fights, say: fn(Str)) {
         :applied(_) | :approved => continue
       }
 
-      gist = if ruling is :left_out(_, :no_room(crowded)) { gist_of(crowded) } else { setback }
+      gist = if ruling is :left_out(_, obstacle) { gist_of(obstacle) } else { setback }
       if described.add((rank, gist)) { say("{fixers[rank]} objects{reason}, but {setback}") }
     }
   }

@@ -5,9 +5,16 @@ import ./replies { Edit, Proposal, Reply, Request, Wish }
 // The minutes from one mark to the next, counted from 00:00. With a step of 1, any start is a mark.
 pub type Step = Int where 1 <= it <= 60
 
-// A fit that has no room, and the periods that it had to avoid. Each fixer has a list of them, from
-// the highest down to the one that asked.
-pub data NoRoom { activity: Text, limits: List<List<Slot>> }
+// If a fit with no room had to avoid more of one fixer's periods than this, the rest are counted.
+const periods_in_detail = 5
+
+// The first few of one fixer's periods for an activity, and how many it gave in all. Keeping them
+// all would take a copy for each lower fixer that finds no room.
+pub data RuledOut { first: List<Slot>, count: Size }
+
+// A fit that has no room, and what it had to avoid. There's an entry for each fixer, from the
+// highest down to the one that asked.
+pub data NoRoom { activity: Text, limits: List<RuledOut> }
 
 // Whether an activity with this start and length lies wholly before or after each period.
 spec fn is_clear(start: Int, length: Int, periods: [Slot]) -> Bool {
@@ -260,7 +267,10 @@ pub fn fit_all(request: Request, answers: [Reply], rank: Size, step: Step) -> Pr
     request.edits.get(name) is some(:fit(activity))
       and not has_room(activity.slot, limits_on(answers, name), rank)
       and told.size == rank + 1
-      and every higher in 0..=rank { told[higher] == limits_on(answers, name)[higher] }
+      and every higher in 0..=rank {
+        told[higher].first == limits_on(answers, name)[higher].first_items(5)
+          and told[higher].count == limits_on(answers, name)[higher].size
+      }
   }
 
   var edits = Map<Text, Edit>()
@@ -271,7 +281,10 @@ pub fn fit_all(request: Request, answers: [Reply], rank: Size, step: Step) -> Pr
         limits = limits_on(answers, name)
         slot = find_slot(activity.slot, limits, rank, step) else fail NoRoom {
           activity: name,
-          limits: limits[..rank + 1].map(periods => copy periods),
+          limits: limits[..rank + 1].map(periods => RuledOut {
+            first: periods.first_items(periods_in_detail),
+            count: periods.size,
+          }),
         }
 
         :place(Activity { ..activity, slot })

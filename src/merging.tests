@@ -81,7 +81,8 @@ test "two fixers that fit one activity agree on its time" {
 
 test "a proposal with no room is left out whole, whatever else is in its way" {
   other = each("drop lab", "drop call")
-  no_room = NoRoom { activity: "run", limits: [[], [plans.parse_slot("00:30", "23:30")]] }
+  own = fitting.RuledOut { first: [plans.parse_slot("00:30", "23:30")], count: 1 }
+  no_room = NoRoom { activity: "run", limits: [fitting.RuledOut { first: [], count: 0 }, own] }
   expect merge_texts([
     "move lab 13:00\npropose",
     "{other}\navoid run 00:30 23:30\nfit run\npropose",
