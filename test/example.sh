@@ -52,3 +52,19 @@ expect_exit 0 "$PROGRAM" example/fixers.txt busy
 [ "$(wc -l < out)" = "$(wc -l < busy)" ]
 awk '/exercise/ && ($2 >= "00:30" && $2 < "02:00" || $2 >= "12:00" && $2 < "15:00")' out > too-soon
 expect_text too-soon ''
+
+# Exercise that runs into a meal is moved too.
+printf '%s\n' 'run 11:30 12:30 movable kind=exercise' 'lunch 12:00 13:00 pinned kind=meal' > into
+expect_exit 0 "$PROGRAM" example/fixers.txt into
+expect_text out 'run 11:00 12:00 movable kind=exercise
+lunch 12:00 13:00 pinned kind=meal'
+
+# A word that only begins like one of the fixers' doesn't count.
+cat > alike <<'END'
+call 09:00 09:20 movable link=video-off
+kiln 09:00 10:00 movable power=high-ish
+chop 12:00 13:00 pinned kind=meal-prep
+run 12:00 13:00 movable kind=exercise
+END
+expect_exit 0 "$PROGRAM" example/fixers.txt alike
+expect_text out "$(cat alike)"
