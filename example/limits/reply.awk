@@ -1,7 +1,6 @@
 # What these fixers share. An activity is known by its line in the plan.
 { name[NR] = $1; start[NR] = minutes($2); end[NR] = minutes($3) }
 
-function has(word) { return index($0 " ", " " word " ") }
 function overlaps(i, from, to) { return start[i] < to && from < end[i] }
 
 # A limit is given even if the plan keeps it, so that it steers the other fixers' fits.
