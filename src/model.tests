@@ -155,7 +155,10 @@ fn wish_for(day: Day, activity: Index, change: Change) -> Wish {
   now = day[activity] else {
     minute: Index = if change is :move_to(wanted) { wanted } else { 0 }
     place = Place { minute, is_long: change is :resize, has_crew: change is :drop }
-    return Wish { activity, place, line: "add {name} {place.times(" ")}{place.details()}" }
+
+    // The status may be left out, so a fit and a delay add the same activity in different words.
+    status = if change is :fit | :drop { " movable" } else { "" }
+    return Wish { activity, place, line: "add {name} {place.times(" ")}{status}{place.details()}" }
   }
 
   match change {

@@ -81,7 +81,7 @@ pub fn check_new_name(plan: Plan, name: Str) {
   if plan.has(name) { fail Problem.name_taken }
 }
 
-fn parse_activity(words: [Str]) -> (Text, Activity) {
+pub fn parse_activity(words: [Str]) -> (Text, Activity) {
   claim if succeeds {
     words.size >= 4 and result.0 == words[0] and result.1.is_pinned == (words[3] == "pinned")
   }

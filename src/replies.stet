@@ -51,6 +51,21 @@ pub fn Reply.limits_on(self, name: Str) -> [Slot] {
 fn find(plan: Plan, name: Str) -> Activity { plan.get(name) else fail Problem.unknown_name }
 
 fn parse_edit(plan: Plan, words: [Str]) -> (Text, Wish) {
+  // `add` and a movable line of a plan give exactly that activity, if the name can be used.
+  claim if words.first() is some("add")
+      and plans.parse_activity(words[1..]) returns (name, activity) {
+    if not activity.is_pinned
+        and not name.starts_with("#")
+        and plans.check_new_name(plan, name) succeeds {
+      succeeds and result.0 == name and result.1 == :exact(:place(activity))
+    }
+  }
+
+  // Only the planner pins, whatever follows `add`.
+  claim if succeeds and words.first() is some("add") {
+    words.get(4) is not some("pinned") and result.1 is :exact(:place(added)) and not added.is_pinned
+  }
+
   match words {
     ["move", name, start] => {
       activity = find(plan, name)

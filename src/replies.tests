@@ -157,19 +157,25 @@ test "whatever odd words a planner or a fixer gets into a plan, its text reads b
   }
 }
 
+table Detail | word: Str {
+  movable    | "movable"
+  pinned     | "pinned"
+  hash       | "#"
+  crew       | "crew=ana"
+}
+
 // A fixer may well write what follows `add` as it would a line of the plan.
-test "adding a line of a plan never gives it other times, or takes its pin away" (
+test "adding a line of a plan gives exactly that activity, unless it's pinned" (
   slot: plans.Slot,
   is_pinned: Bool,
-  watts: List<u8>,
+  words: List<Detail>,
 ) {
-  details = Frozen.of(watts.map(number => "watts={number}"))
+  details = Frozen.of(words.map(detail => copy detail.word))
   written = Map.of_pairs<Text, Activity>([("dock", Activity { slot, is_pinned, details })])
   reply = read_reply("add {plans.format(written)}propose") catch _ {
     expect is_pinned
     return
   }
 
-  added = merging.merge(Map(), [reply], step: 1).plan["dock"]
-  expect (added.slot, added.is_pinned) == (slot, is_pinned)
+  expect merging.merge(Map(), [reply], step: 1).plan == written
 }
