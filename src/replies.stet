@@ -78,9 +78,14 @@ fn parse_edit(plan: Plan, words: [Str]) -> (Text, Wish) {
       if name.starts_with("#") { fail Problem.comment_as_name }
       plans.check_new_name(plan, name)
 
-      // Here the word would only be a detail, so the activity would look pinned and still move.
-      if words.get(4) is some("pinned") { fail Problem.added_as_pinned }
-      details = Frozen.of(words[4..].map(word => copy word))
+      // The status comes straight after the end, as in a plan, but `movable` may be left out.
+      rest = match words.get(4) {
+        some("pinned") => fail Problem.added_as_pinned
+        some("movable") => words[5..]
+        else => words[4..]
+      }
+
+      details = Frozen.of(rest.map(word => copy word))
       (name, :exact(:place(Activity { slot: plans.parse_slot(start, end), details })))
     }
     ["drop", name] => {
