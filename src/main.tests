@@ -95,6 +95,24 @@ test "a fight gives an account and no plan" with scenarios {
   })
 }
 
+test "an account names twenty activities after the first three, and counts the rest"
+    with scenarios {
+  (count, ending) = each((23, " and t23"), (24, ", t23 and 1 more"), (30, ", t23 and 7 more"))
+  names = List.filled_by(count, index => "t{(index + 1).zero_pad(2)}")
+  later = names.map(name => "move {name} 11:00; ").join("")
+  sooner = later.replace("11:00", "09:00")
+  input = names.map(name => "{name} 09:00 10:00 movable\n").join("")
+  with_fixers(
+    ["power: 1 | 09:00 > {later}propose no power", "exercise: 1 | 11:00 > {sooner}propose"],
+    () => {
+      outcome = run_command("fixers", input: input)
+      expect (outcome.exit_code, outcome.stdout) == (1, "")
+      expect outcome.stderr.lines()[10..]
+        == ["and the same goes for {names[3..22].join(", ")}{ending}"]
+    },
+  )
+}
+
 test "an activity that a fixer adds as pinned is never moved" with scenarios {
   docking = "docking: 1 | dock > approve | call > add dock 16:00 17:00 pinned; propose"
   with_fixers([docking, "power: 1 | dock 16:00 > move dock 20:00; propose"], () => {
