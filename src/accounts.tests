@@ -216,3 +216,55 @@ test "a fight takes memory in proportion to its input, whichever part of that is
 
   expect told == in_detail
 }
+
+// What's done to an activity before a cycle of two rounds, and in each of them. Each entry has the
+// start that power, exercise and comms ask for, or nothing.
+table Role           | is_fought: Bool | starts: [[Str; 3]; 3] {
+  untouched          | false           | [["", "", ""], ["", "", ""], ["", "", ""]]
+  held               | false           | [["", "", ""], ["09:00", "", ""], ["", "09:00", ""]]
+  settled            | false           | [["", "", "10:00"], ["", "", ""], ["", "", ""]]
+  power_alone        | true            | [["", "", ""], ["11:00", "", ""], ["09:00", "", ""]]
+  power_and_exercise | true            | [["", "", ""], ["11:00", "", ""], ["", "09:00", ""]]
+  exercise_and_power | true            | [["", "", ""], ["", "11:00", ""], ["09:00", "", ""]]
+  all_three          | true            | [["", "", ""], ["11:00", "", ""], ["", "09:00", "09:00"]]
+}
+
+fn reply_in(round: Int, rank: Int, roles: Map<Text, Role>) -> Text {
+  var moves = ""
+  for name, role in roles {
+    start = role.starts[round][rank]
+    if not start.is_empty() { moves.add("move {name} {start}\n") }
+  }
+
+  if moves.is_empty() { "approve" } else { "{moves}propose" }
+}
+
+type Headcount = Int where 0 <= it <= 50
+
+test "an account names or counts each activity that's fought over and no other, on short lines" (
+  crowds: [(Role, Headcount); 6],
+) {
+  var roles = Map.of_pairs<Text, Role>([("task-0", :settled), ("task-1", :power_and_exercise)])
+  for (role, count) in crowds {
+    for _ in 0..count { roles.put("task-{roles.size}", role) }
+  }
+
+  rounds = List.filled_by(3, round => List.filled_by(3, rank => reply_in(round, rank, roles)))
+  texts = rounds.map(round => round.map(text => text[..]))
+  account =
+    account_of(texts.map(round => round[..]), lines_for(roles.keys(), "NAME 09:00 10:00 movable"))
+
+  var named = Set<Text>(), counted = 0
+  for line in account.lines() {
+    words = line.words().map(word => word.trim_suffix(",").trim_suffix(":"))
+    names = words.filter(word => roles.has(word))
+    expect names.size <= 20
+    for name in names { expect roles[name].is_fought and named.add(name) }
+    if words is [.., "and", rest, "more"] {
+      expect names.size == 20
+      counted += rest.to_int() else panic("a count is a number")
+    }
+  }
+
+  expect named.size + counted == roles.count((_, role) => role.is_fought)
+}
