@@ -9,6 +9,9 @@ import ./replies { Reply }
 // If the same fixers fight over more activities than this, the rest are only named.
 const fights_in_detail = 3
 
+// If more than this many would be only named, the rest of them are counted.
+const fights_named = 20
+
 // A cycle, and the fixers' names in order of precedence.
 pub data Account { cycle: Cycle, fixers: List<Text> }
 
@@ -136,6 +139,12 @@ fn list_in_words(names: [Text]) -> Text {
   if last == 0 { names[0] } else { "{names[..last].join(", ")} and {names[last]}" }
 }
 
+// Lists the first few of `total` things, and counts the rest.
+fn list_and_count(take first: List<Text>, total: Int) -> Text {
+  if total > first.size { first.push("{total - first.size} more") }
+  list_in_words(first)
+}
+
 fn headline(activity: Str, fighters: [Text]) -> Text {
   if fighters is [only] { return "{only} keeps undoing its own changes to {activity}:" }
   "{list_in_words(fighters)} keep undoing each other's changes to {activity}:"
@@ -155,16 +164,15 @@ fn tell_fights(fights: Fights, fixers: [Text], say: fn(Str)) {
     }
 
     if group.size > fights_in_detail {
-      others = group[fights_in_detail..].map(fight => fight.key)
-      say("and the same goes for {list_in_words(others)}")
+      others = group[fights_in_detail..]
+      names = others.first_items(fights_named).map(fight => fight.key)
+      say("and the same goes for {list_and_count(names, others.size)}")
     }
   }
 }
 
 fn describe_periods(periods: RuledOut) -> Text {
-  var parts = periods.first.map(period => "{period}")
-  if periods.count > parts.size { parts.push("{periods.count - parts.size} more") }
-  list_in_words(parts)
+  list_and_count(periods.first.map(period => "{period}"), periods.count)
 }
 
 fn describe_no_room(crowded: NoRoom, fixers: [Text]) -> Text {

@@ -19,7 +19,22 @@ sooner: awk '$2 == "11:00" { print "move", $1, "09:00"; n++ } END { print n ? "p
 END
 expect_exit 1 "$PROGRAM" fixers day
 [ "$(wc -l < err)" = 11 ]
-[ "$(grep -o 'task-[0-9]*' err | sort -u | wc -l)" = 50000 ]
+grep -o 'task-[0-9]*' err | sort -u > named
+expect_text named "$(seq -f 'task-%05g' 23)"
+tail -n 1 err > last
+expect_text last "and the same goes for $(seq -s ', ' -f 'task-%05g' 4 23) and 49977 more"
+
+# Here a fixer adds the 10,000 activities that are then fought over.
+echo 'briefing 07:30 07:45 pinned' > day
+cat > fixers <<'END'
+fill: if [ "$(grep -c '^task-')" = 0 ]; then seq -f 'add task-%06g 09:00 10:00' 10000; echo propose; else echo approve; fi
+power: awk '$2 == "09:00" { print "move", $1, "11:00"; s = s " " $1 } END { print s ? "propose no power for" s : "approve" }'
+exercise: awk '$2 == "11:00" { print "move", $1, "09:00"; n++ } END { print n ? "propose" : "approve" }'
+END
+expect_exit 1 "$PROGRAM" fixers day
+expect_text out ''
+tail -n 1 err > last
+expect_text last "and the same goes for $(seq -s ', ' -f 'task-%06g' 4 23) and 9977 more"
 
 # A reason that names each of 100,000 activities is told whole.
 seq -f 'task-%06g 09:00 10:00 movable' 100000 > day
