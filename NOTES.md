@@ -1,13 +1,13 @@
 # Notes
 
 ## Open questions
-- **May rounding break a limit?** The ticket for `--step` rounds a fit to the nearest mark, but that
-  mark may be ruled out: after `avoid lab 00:00 12:05`, `--step 15` would give 12:00. Rule 8 is kept
-  here, so the fit takes the nearest mark that keeps the same limits, 12:15. It may be hours away.
-- **What if the limits leave time, but no mark?** The ticket says that a fit which moves an activity
-  puts it on a mark. That would take breaking a limit that rule 8 keeps, if only a lower fixer's, or
-  else "no room", against rule 9. So here the start isn't rounded, and nothing is said about it.
-  With `--step 15`, that leaves a call at 15:10 on 2 of the 300 days that the example is tried on.
+- **Should an account also limit how many sets of fixers it tells of?** The limit of three
+  activities in detail and twenty by name is for each set of fixers that fight. So if 100 fixers
+  each fight power over their own activities, the account has 1,000 lines, and gives power's reason
+  300 times. It's printed a line at a time, so that takes no more memory.
+- **Should the first example's exercise fixer look for another time?** It only tries just before the
+  meal, or else an hour after it. Between meals at 00:30 and 02:30 it can fight itself, and a workout
+  too long for either side gets a bad reply. Neither gives a wrong plan.
 
 ## Rules that always hold
 1. A plan is accepted only when every fixer has approved that exact version.
@@ -27,6 +27,10 @@
     starts that are left is one. It takes the nearest of those marks to the start that it found, or
     the earlier of two. A fit that leaves an activity where it is isn't rounded, nor is any other time.
 11. Without `--step`, or with `--step 1`, a fit gives the start that it found.
+12. Telling a fight takes memory in proportion to the plans and replies, and never to one times the
+    other. Reasons are still given whole.
+13. `add` followed by a movable line of a plan, word for word, gives exactly that activity.
+14. An account names or counts every activity that's fought over, and no other.
 
 ## Other rules
 - Plans, lists of fixers and replies are UTF-8. Blank lines and lines that begin with `#` are skipped.
@@ -37,9 +41,8 @@
 - Names are one word, are case-sensitive and can't be used twice. There has to be at least one fixer.
 - An activity's name can't begin with `#` or a byte-order mark, since the printed plan wouldn't read
   back. Nor can a fixer's name begin with a mark. One at the very start of an input is skipped.
-- An empty plan is circulated like any other.
 - A reply is bad if it moves, fits or drops an unknown activity, adds one that exists, edits one
-  twice or runs one past 24:00. Only the planner pins, so `add NAME START END pinned` is bad too.
+  twice or runs one past 24:00.
 - A reply is also bad if a limit names an activity that wasn't in the plan that was sent, if its
   times couldn't be an activity's, or if the reply approves a plan that breaks it.
 - A bad reply or a broken fixer ends the run without a plan, whatever the fixer's precedence.
@@ -48,7 +51,6 @@
 - A limit lasts for its round, counts even if its fixer's proposal is left out, and only steers fits.
 - Moving or fitting an activity to where it already is holds it there against lower precedence.
   That's allowed for a pinned activity, and is never an approval.
-- Every version is kept, so memory grows with the rounds: 4,000 that each add an activity take 240 MB.
 - The 16 MiB that a fixer may print is for each round, and for each of its two streams.
 - A round waits for every fixer, even after one has failed. What they wrote to standard error is
   then passed on in order of precedence, with `[NAME]` before each line.
@@ -59,8 +61,8 @@
 - A process that a fixer leaves running is killed after a second, and that fixer counts as failed.
 - At a timeout, SIGINT, SIGTERM or SIGHUP, fixers get SIGTERM, and SIGKILL a second later. One that's
   still being sent the plan is killed at once. After a signal, the program ends by that signal.
-- An account gives each fixer's first change to an activity, and counts the rest. If the same fixers
-  fight over more than three activities, the others are only named.
+- An account gives each fixer's first change to an activity, and counts the rest. Activities are told
+  in the order of their first change in the cycle, with those that the same fixers fight over together.
 - "No room" is told ahead of a pin or a conflict, for the proposal's first fit that has none. It
   gives each fixer's first five periods, in the order that they were printed, and counts the rest.
 - If a fixer finds no room for an activity in several rounds of a cycle, against the same fixers,

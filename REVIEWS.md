@@ -1,5 +1,8 @@
 # Reviews
 
+Nothing here is still open. The bug and questions 8 and 10 led to fixes, and the owner settled the
+other questions as built, which README.md describes.
+
 ## 2027-01-08, after `--step`
 
 **No bug found.** These were tried on the built program:
