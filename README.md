@@ -18,7 +18,12 @@ A fight shows only that these fixers didn't reach a plan from this one. There ma
 that suits them all: here they accept the day if it starts with the treadmill at 12:00-13:00.
 
 If the same fixers fight over many activities, three are told in detail, up to twenty more are
-named, and the rest are counted: `and the same goes for t04, t05, …, t23 and 7 more`.
+named, and the rest are counted: `and the same goes for t04, t05, …, t23 and 7 more`. That limit
+is for each set of fixers that fight, so an account of many such sets can still be long.
+
+The example's exercise fixer tries just before the meal, or else an hour after it, and no third time.
+So it can fight itself between two close meals, and gives a bad reply for a workout that's too long
+for either side of a meal. Neither gives a wrong plan.
 
 The fixers in example/limits/ find the treadmill its time. They don't name one, but say which times
 they rule out, and ask for a fit. The fourth of them keeps crew members from being double-booked.
@@ -63,8 +68,8 @@ each move 100,000 activities take 1.4 GB.
     briefing   07:30 07:45 pinned  crew=all
     treadmill  09:30 10:30 movable crew=ana power=high
 
-Blank lines and lines that begin with `#` are skipped. A `#` later in a line is an ordinary word and
-begins no comment, so fixers still see what follows it.
+Blank lines and lines that begin with `#` are skipped, as they are in FIXERS and in a reply. A `#`
+later in a line is an ordinary word and begins no comment, so fixers still see what follows it.
 
 **FIXERS** has a line of `NAME: COMMAND` for each fixer, highest precedence first. Each command is
 run by /bin/sh, in your working folder and with your rights, so treat the file as a script.
