@@ -2,14 +2,13 @@
 import tasks
 import unix { SignalKind }
 import server/scenarios { CommandResult, run_command, start_command, write_file }
-import ./model { Story, Trouble, World }
 
 const day = "call 08:00 08:15 pinned\nrun 09:00 10:00 movable crew=ana\nlab 13:00 15:00 movable\n"
 
 // Stands in for /bin/sh. A command is `SECONDS | TEXT > REPLY | TEXT > REPLY …`. After that many
 // seconds it gives the first reply whose text is in the plan, with a line for each `;`, or
 // approves.
-fn fake_shell(_program: Str) -> u8 {
+fn fake_shell() -> u8 {
   command = Env.args().last() else panic("the shell is given a command")
   parts = command.split_text(" | ").list()
   plan = (io.read_stdin() catch _ { return 1 }).utf8_lossy()
@@ -24,9 +23,14 @@ fn fake_shell(_program: Str) -> u8 {
   0
 }
 
+// Plays a scene on a simulated machine that has the real main, and `shell` in place of /bin/sh.
+pub fn with_shell(shell: concurrent fn() -> u8, scene: fn()) {
+  scenarios.run(main, autostart: false, other_programs: _ => shell(), scene)
+}
+
 fn with_fixers(lines: [Str], scene: fn()) {
   roster = lines.join("\n")
-  scenarios.run(main, autostart: false, other_programs: fake_shell, () => {
+  with_shell(fake_shell, () => {
     write_file("day", day)
     write_file("fixers", roster)
     scene()
@@ -402,85 +406,4 @@ test "a step is a whole number from 1 to 60" with scenarios {
       expect outcome.stderr.lines()[0].contains("--step")
     }
   })
-}
-
-// How many milliseconds each fixer takes, in turn from round to round.
-type Delays = [[u8; 3]; 3]
-
-// Plays the fixer whose rank is the shell's command. It only knows the model's plans, by their
-// exact text, and says on standard error which one it got.
-fn play_fixer(story: Story, trouble: Trouble, delays: Delays) -> u8 {
-  rank = Env.args().last()?.to_int() else panic("the command is a rank")
-  plan = (io.read_stdin() catch _ { return 1 }).utf8_lossy()
-  index = story.rounds.find_where(round => round.plan == plan) else return 2
-  _ = tasks.sleep(Int(delays[rank][index % 3]) * 1ms)
-  io.print_error("got plan {index + 1}")
-  fault = trouble.fault(rank, index + 1)
-  if fault is :says_nothing { return 0 }
-  if fault is :drops_unknown { Console.print("drop a9") }
-  if fault is :garbles {
-    io.write_stdout(['#', 0xff, '\n']) catch _ { return 1 }
-  }
-
-  Console.print(story.rounds[index].turns[rank].reply)
-  if fault is :hangs { _ = tasks.sleep(1h) }
-  if fault is :exits { 7 } else { 0 }
-}
-
-fn run_in(story: Story, trouble: Trouble, delays: Delays) -> CommandResult {
-  limit = if trouble.max_rounds is some(rounds) { "--max-rounds {rounds} " } else { "" }
-  step = if story.step is some(minutes) { "--step {minutes} " } else { "" }
-  var outcome = CommandResult {}
-  scenarios.run(
-    main,
-    autostart: false,
-    other_programs: _ => play_fixer(story, trouble, delays),
-    () => {
-      write_file("fixers", "f0: 0\nf1: 1\nf2: 2")
-      outcome = run_command("{limit}{step}--timeout 1s fixers", input: story.rounds[0].plan)
-    },
-  )
-
-  outcome
-}
-
-// Splits text into messages. An indented line belongs to the one above it.
-fn messages_in(text: Str) -> List<Text> {
-  text.replace("\n ", "\t").lines().map(message => message.replace("\t", "\n "))
-}
-
-fn check_run(story: Story, trouble: Trouble, delays: Delays) {
-  outcome = run_in(story, trouble, delays)
-  expect outcome == run_in(story, trouble, [[1; 3], [2; 3], [3; 3]])
-
-  verdict = story.verdict(trouble)
-  expect (outcome.exit_code, outcome.stdout) == (verdict.exit_code, verdict.plan)
-
-  var diagnostics = ""
-  for round in 1..=verdict.rounds {
-    for rank in 0..3 { diagnostics.add("[f{rank}] got plan {round}\n") }
-  }
-
-  expect outcome.stderr.starts_with(diagnostics)
-  expect messages_in(outcome.stderr[diagnostics.size..]).sorted()
-    == verdict.messages.keys().sorted()
-}
-
-test "a run ends as the model does, and prints the same whatever order the replies arrive in" (
-  world: World,
-  delays: Delays,
-) with scenarios {
-  check_run(world.story(), Trouble {}, delays)
-}
-
-test "so does a run in which every fixer is busy" (seed: Int, delays: Delays) with scenarios {
-  check_run(model.busy_world(seed).story(), Trouble {}, delays)
-}
-
-test "so does a run whose fixers break, or that has a limit on rounds" (
-  world: World,
-  trouble: Trouble,
-  delays: Delays,
-) with scenarios {
-  check_run(world.story(), trouble, delays)
 }
