@@ -1,8 +1,7 @@
 // Runs the real main on a simulated machine. The tests here are of its command line and its inputs,
 // and those in runs/ share the helpers.
 import tasks
-import unix { SignalKind }
-import server/scenarios { CommandResult, run_command, start_command, write_file }
+import server/scenarios { CommandResult, run_command, write_file }
 
 pub const day =
   "call 08:00 08:15 pinned\nrun 09:00 10:00 movable crew=ana\nlab 13:00 15:00 movable\n"
@@ -80,92 +79,6 @@ test "a plan whose lines end with CR alone isn't taken for an empty day" with sc
 test "a list whose lines end with CR alone doesn't lose its second fixer" with scenarios {
   with_fixers(["power: 1 | night > approve\rcomms: missing"], () => {
     expect run_command("fixers day") == refusal(2, "fixers: line 1: {lone_cr}")
-  })
-}
-
-const power = "power: 2 | run 09:00 > move run 11:00; propose in shadow"
-const comms = "comms: 1 | lab 16:00 > approve | run 11:00 > move lab 16:00; propose"
-const exercise = "exercise: 3 | run 11:00 > move run 09:00; propose too near lunch"
-
-const agreed =
-  "call 08:00 08:15 pinned\nrun 11:00 12:00 movable crew=ana\nlab 16:00 18:00 movable\n"
-
-test "a fixer that approved an earlier version still gets its say" with scenarios {
-  with_fixers([power, comms], () => {
-    expect run_command("fixers day") == CommandResult { stdout: agreed }
-  })
-}
-
-test "a fight gives an account and no plan" with scenarios {
-  account = """
-    no agreement: round 4 brought back the plan that round 3 began with
-    power and exercise keep undoing each other's changes to run:
-      round 3: power moves it from 09:00-10:00 to 11:00-12:00 (in shadow)
-      round 4: exercise moves it from 11:00-12:00 to 09:00-10:00 (too near lunch)
-    """
-  with_fixers([comms, power, exercise], () => {
-    expect run_command("fixers day") == refusal(1, account)
-  })
-}
-
-test "an account names twenty activities after the first three, and counts the rest"
-    with scenarios {
-  (count, ending) = each((23, " and t23"), (24, ", t23 and 1 more"), (30, ", t23 and 7 more"))
-  names = List.filled_by(count, index => "t{(index + 1).zero_pad(2)}")
-  later = names.map(name => "move {name} 11:00; ").join("")
-  sooner = later.replace("11:00", "09:00")
-  input = names.map(name => "{name} 09:00 10:00 movable\n").join("")
-  with_fixers(
-    ["power: 1 | 09:00 > {later}propose no power", "exercise: 1 | 11:00 > {sooner}propose"],
-    () => {
-      outcome = run_command("fixers", input: input)
-      expect (outcome.exit_code, outcome.stdout) == (1, "")
-      expect outcome.stderr.lines()[10..]
-        == ["and the same goes for {names[3..22].join(", ")}{ending}"]
-    },
-  )
-}
-
-test "a broken fixer stops the run, and its diagnostics are passed on" with scenarios {
-  stderr = "[comms] no such command\nmediate: round 1: comms exited with code 127\n"
-  with_fixers(["power: 1", "comms: missing"], () => {
-    expect run_command("fixers day") == CommandResult { exit_code: 3, stderr }
-  })
-}
-
-test "a fixer has all the time it needs, unless there's a timeout" with scenarios {
-  with_fixers(["power: 1", "comms: 40"], () => {
-    expect run_command("fixers day") == CommandResult { stdout: day }
-    expect run_command("--timeout 30s fixers day") == refusal(3, "round 1: comms ran out of time")
-    expect run_command("--timeout 0s fixers day").exit_code == 2
-  })
-}
-
-test "the timeout starts again in each round" with scenarios {
-  with_fixers([power, comms], () => {
-    expect run_command("--timeout 3s fixers day") == CommandResult { stdout: agreed }
-  })
-}
-
-test "a signal in any round ends the run without a plan" with scenarios {
-  (signal, round) = (each(SignalKind.int, :term, :hup), each(1, 2, 3))
-  with_fixers([power, comms], () => {
-    // Each round takes two seconds, and comms has replied after the first.
-    process = start_command("fixers day")
-    _ = tasks.sleep(round * 2s - 500ms)
-    process.signal(signal)
-    expect process.wait_for_exit(2s) == 128 + signal.number
-    expect process.stdout() == ""
-    expect process.stderr() == "mediate: round {round}: power was interrupted\n"
-  })
-}
-
-test "the last round that's allowed can still accept the plan" with scenarios {
-  with_fixers([power, comms], () => {
-    expect run_command("--max-rounds 3 fixers day") == CommandResult { stdout: agreed }
-    expect run_command("--max-rounds 2 fixers day")
-      == refusal(4, "gave up after round 2, with comms still objecting")
-    expect run_command("--max-rounds 0 fixers day").exit_code == 2
   })
 }
 
