@@ -2,16 +2,6 @@
 import server/scenarios { run_command }
 import /src/main { accepting, lab, refusal, with_fixers }
 
-test "an activity that a fixer adds as pinned is never moved" with scenarios {
-  docking = "docking: 1 | dock > approve | call > add dock 16:00 17:00 pinned; propose"
-  with_fixers([docking, "power: 1 | dock 16:00 > move dock 20:00; propose"], () => {
-    expect run_command("fixers day") == refusal(
-      3,
-      "round 1: docking gave a bad reply: line 1: only the planner can pin an activity: add dock 16:00 17:00 pinned",
-    )
-  })
-}
-
 test "an added activity says movable once" with scenarios {
   a = "a: 1 | dock > approve | lab > add dock 16:00 17:00 movable crew=ana;"
     + "add nap 14:00 14:30 movable; propose"
@@ -43,11 +33,13 @@ test "a later movable or pinned in an addition is an ordinary word" with scenari
   })
 }
 
-test "a later movable doesn't excuse adding an activity as pinned" with scenarios {
-  with_fixers(["a: 1 | lab > add dock 16:00 17:00 pinned movable; propose"], () => {
-    expect run_command("fixers", input: lab) == refusal(
+test "adding an activity as pinned is a bad reply, even with a later movable" with scenarios {
+  line = "add dock 16:00 17:00 {each("pinned", "pinned movable")}"
+  docking = "docking: 1 | dock > approve | call > {line}; propose"
+  with_fixers([docking, "power: 1 | dock 16:00 > move dock 20:00; propose"], () => {
+    expect run_command("fixers day") == refusal(
       3,
-      "round 1: a gave a bad reply: line 1: only the planner can pin an activity: add dock 16:00 17:00 pinned movable",
+      "round 1: docking gave a bad reply: line 1: only the planner can pin an activity: {line}",
     )
   })
 }
