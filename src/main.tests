@@ -57,12 +57,28 @@ test "the plan comes from a file or from standard input" with scenarios {
   })
 }
 
+test "a plan is printed tidily, however it and the list of fixers were written" with scenarios {
+  input = "\u{feff}# Tuesday\r\nlab   09:00 11:00 movable  crew=ana\r\n\r\n"
+    + "nap 14:00 14:30 movable\r\ncall 08:00 08:15 pinned # no comment\r\nZed 08:00 08:15 movable"
+  a = "a: 1 | nap > move lab 10:15 10:45; drop nap; propose"
+  with_fixers(["# Highest first\r", "\r", a], () => {
+    write_file("untidy", input)
+    expect run_command("fixers untidy") == accepting([
+      "Zed 08:00 08:15 movable",
+      "call 08:00 08:15 pinned # no comment",
+      "lab 10:15 10:45 movable crew=ana",
+    ])
+  })
+}
+
 test "input that can't be read is refused" with scenarios {
   with_fixers(["power: 1"], () => {
     expect run_command("fixers night") == refusal(2, "night: no such file or folder")
     expect run_command("fixers", input: [0xff]) == refusal(2, "-: it isn't UTF-8")
     expect run_command("fixers", input: "run 10:00 09:00 movable")
       == refusal(2, "-: line 1: an activity has to end after it starts")
+    expect run_command("fixers", input: "{lab}\nlab 11:00 12:00 pinned\n")
+      == refusal(2, "-: line 2: the plan already has an activity of that name")
     expect run_command("day fixers") == refusal(2, "day: line 1: expected NAME: COMMAND")
   })
 }

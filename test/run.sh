@@ -25,6 +25,18 @@ expect_broken 'echo approve; exit 1' 'exited with code 1'
 expect_broken 'echo approve; kill -KILL $$' 'was killed by signal 9'
 expect_broken 'echo drop run' 'gave a bad reply: line 2: the reply ended without approve or propose'
 
+# An approval doesn't count from a fixer that then fails, or that runs out of time.
+printf '%s\n' 'a: echo approve' 'b: echo approve; echo offline >&2; exit 7' > fixers
+expect_exit 3 "$PROGRAM" fixers day
+expect_text out ''
+expect_text err '[b] offline
+mediate: round 1: b exited with code 7'
+
+echo 'slow: echo approve; exec sleep 8' > fixers
+expect_exit 3 "$PROGRAM" --timeout 1s fixers day
+expect_text out ''
+expect_text err 'mediate: round 1: slow ran out of time'
+
 # Bytes that aren't UTF-8 spoil a reply, even in a comment. In a diagnostic they're only replaced.
 expect_broken 'printf "# \377\napprove\n"' "gave a reply that isn't UTF-8"
 expect_broken 'printf "drop run\npropose caf\303"' "gave a reply that isn't UTF-8"

@@ -11,6 +11,14 @@ test "an added activity says movable once" with scenarios {
   })
 }
 
+test "a fixer can add to an empty plan" with scenarios {
+  // The second rule has no text, so it matches any plan.
+  a = "a: 1 | sleep > approve |  > add sleep 22:00 24:00 crew=all; propose"
+  with_fixers([a], () => {
+    expect run_command("fixers", input: "") == accepting(["sleep 22:00 24:00 movable crew=all"])
+  })
+}
+
 test "two additions that differ only in saying movable don't conflict" with scenarios {
   a = "a: 1 | dock > approve | lab > add dock 16:00 17:00 crew=ana; propose"
   b = "b: 1 | dock > approve | lab > add dock 16:00 17:00 movable crew=ana; move lab 11:00; propose"

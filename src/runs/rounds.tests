@@ -1,6 +1,6 @@
 // Whole runs that go from round to round, until there's a plan, a fight or no round left.
 import server/scenarios { CommandResult, run_command }
-import /src/main { refusal, with_fixers }
+import /src/main { accepting, lab, refusal, with_fixers }
 
 // These two settle the day in three rounds, on the plan `agreed`.
 pub const power = "power: 2 | run 09:00 > move run 11:00; propose in shadow"
@@ -18,12 +18,40 @@ test "a fixer that approved an earlier version still gets its say" with scenario
   })
 }
 
+test "a proposal that's outranked is left out whole, and blocks no lower one" with scenarios {
+  a = "a: 1 | lab 09:00 > move lab 11:00; propose"
+  b = "b: 1 | lab 09:00 > move lab 12:00; move nap 15:00; drop gym; propose"
+  c = "c: 1 | lab 09:00 > move nap 16:00; propose"
+  gym = "gym 18:00 19:00 movable"
+  with_fixers([a, b, c], () => {
+    expect run_command("--max-rounds 2 fixers", input: "{lab}\nnap 14:00 14:30 movable\n{gym}\n")
+      == accepting(["lab 11:00 12:00 movable", "nap 16:00 16:30 movable", gym])
+  })
+}
+
 test "the last round that's allowed can still accept the plan" with scenarios {
   with_fixers([power, comms], () => {
     expect run_command("--max-rounds 3 fixers day") == CommandResult { stdout: agreed }
     expect run_command("--max-rounds 2 fixers day")
       == refusal(4, "gave up after round 2, with comms still objecting")
     expect run_command("--max-rounds 0 fixers day").exit_code == 2
+  })
+}
+
+test "a plan that the last round made isn't accepted unseen" with scenarios {
+  with_fixers(["calm: 1", "power: 1 | lab 09:00 > move lab 11:00; propose"], () => {
+    expect run_command("--max-rounds 1 fixers", input: lab)
+      == refusal(4, "gave up after round 1, with power still objecting")
+  })
+}
+
+test "a proposal that changes nothing ends the run without a plan" with scenarios {
+  account = """
+    no agreement: round 1 left the plan as it was
+    a objects, but its proposal changes nothing
+    """
+  with_fixers(["a: 1 | lab > move lab 09:00; propose"], () => {
+    expect run_command("fixers", input: lab) == refusal(1, account)
   })
 }
 
