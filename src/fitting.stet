@@ -1,9 +1,12 @@
 // Finds the time for an activity that a fixer asks to have fitted.
 import ./plans { Activity, Slot, minutes_per_day }
-import ./replies { Edit, Proposal, Reply, Request, Wish }
+import ./replies { Edit, Reply, Request, Wish }
 
 // The minutes from one mark to the next, counted from 00:00. With a step of 1, any start is a mark.
 pub type Step = Int where 1 <= it <= 60
+
+// A request in which each wish has become an edit, since each fit has been given its time.
+pub data Proposal { edits: Map<Text, Edit>, reason: Text = "" }
 
 // If a fit with no room had to avoid more of one fixer's periods than this, the rest are counted.
 const periods_in_detail = 5
@@ -250,21 +253,21 @@ spec fn grants(change: Edit, wish: Wish, limits: [[Slot]], rank: Size, step: Ste
 pub fn fit_all(request: Request, answers: [Reply], rank: Size, step: Step) -> Proposal {
   require rank < answers.size
 
-  // The proposal has each edit of the request, and no other.
+  // The proposal has an edit for each wish of the request, and no other.
   claim if succeeds {
-    every name, wish in request.edits {
+    every name, wish in request.wishes {
       result.edits.get(name) is some(change)
         and grants(change, wish, limits_on(answers, name), rank, step)
     }
   }
 
   claim if succeeds {
-    every name, _ in result.edits { request.edits.has(name) }
+    every name, _ in result.edits { request.wishes.has(name) }
   }
 
   // It only fails for a fit that has no room, and then says which limits that had to keep.
   claim if fails NoRoom { activity: name, limits: told } {
-    request.edits.get(name) is some(:fit(activity))
+    request.wishes.get(name) is some(:fit(activity))
       and not has_room(activity.slot, limits_on(answers, name), rank)
       and told.size == rank + 1
       and every higher in 0..=rank {
@@ -274,7 +277,7 @@ pub fn fit_all(request: Request, answers: [Reply], rank: Size, step: Step) -> Pr
   }
 
   var edits = Map<Text, Edit>()
-  for name, wish in request.edits {
+  for name, wish in request.wishes {
     edits[name] = match wish {
       :exact(change) => change
       :fit(activity) => {

@@ -1,8 +1,8 @@
 // Decides which of one round's proposals are applied, and applies them. A fixer is known here by
 // its rank, which is its position in the order of precedence.
-import ./fitting { NoRoom, Step }
+import ./fitting { NoRoom, Proposal, Step }
 import ./plans { Plan }
-import ./replies { Proposal, Reply, Request }
+import ./replies { Reply, Request }
 
 // Why a proposal is left out.
 pub type Obstacle =

@@ -1,4 +1,4 @@
-// What a fixer says about a plan: any limits and edits, one on each line, and then its verdict.
+// What a fixer says about a plan: any limits and wishes, one on each line, and then its verdict.
 import ./plans { Activity, BadLine, Plan, Slot }
 
 // What a fixer wants to become of one activity.
@@ -7,11 +7,8 @@ pub type Edit = place(Activity) | drop
 // An edit as a fixer writes it. A fit only gets its time once every fixer's limits are known.
 pub type Wish = exact(Edit) | fit(Activity)
 
-// The edits are keyed by the activity's name.
-pub data Request { edits: Map<Text, Wish>, reason: Text = "" }
-
-// A request in which each fit has been given its time.
-pub data Proposal { edits: Map<Text, Edit>, reason: Text = "" }
+// What a reply that ends with `propose` asks for. The wishes are keyed by the activity's name.
+pub data Request { wishes: Map<Text, Wish>, reason: Text = "" }
 
 pub type Verdict = approve | propose(Request)
 
@@ -50,7 +47,7 @@ pub fn Reply.limits_on(self, name: Str) -> [Slot] {
 
 fn find(plan: Plan, name: Str) -> Activity { plan.get(name) else fail Problem.unknown_name }
 
-fn parse_edit(plan: Plan, words: [Str]) -> (Text, Wish) {
+fn parse_wish(plan: Plan, words: [Str]) -> (Text, Wish) {
   // `add` and a movable line of a plan give exactly that activity, if the name can be used.
   claim if words.first() is some("add")
       and plans.parse_activity(words[1..]) returns (name, activity) {
@@ -125,22 +122,20 @@ fn check_limits(plan: Plan, limits: Limits) {
 
 spec fn is_limit(words: [Str]) -> Bool { words.first() is some("avoid") }
 
-spec fn is_edit(words: [Str]) -> Bool { words.first() is some("move" | "add" | "drop" | "fit") }
+spec fn is_wish(words: [Str]) -> Bool { words.first() is some("move" | "add" | "drop" | "fit") }
 
-spec fn has_edit(edits: Map<Text, Wish>, plan: Plan, words: [Str]) -> Bool {
-  parse_edit(plan, words) returns (name, change) and edits.get(name) == change
+spec fn has_wish(wishes: Map<Text, Wish>, plan: Plan, words: [Str]) -> Bool {
+  parse_wish(plan, words) returns (name, wish) and wishes.get(name) == wish
 }
 
-spec fn asks_for(words: [Str], plan: Plan, name: Text, change: Wish) -> Bool {
-  parse_edit(plan, words) returns (its_name, its_change)
-    and its_name == name
-    and its_change == change
+spec fn asks_for(words: [Str], plan: Plan, name: Text, wish: Wish) -> Bool {
+  parse_wish(plan, words) returns (its_name, its_wish) and its_name == name and its_wish == wish
 }
 
-// Whether each of these edits is on one of these lines.
-spec fn are_written_on(edits: Map<Text, Wish>, plan: Plan, lines: [Str]) -> Bool {
-  every name, change in edits {
-    any line in lines { asks_for(line.words().list(), plan, name, change) }
+// Whether each of these wishes is on one of these lines.
+spec fn are_written_on(wishes: Map<Text, Wish>, plan: Plan, lines: [Str]) -> Bool {
+  every name, wish in wishes {
+    any line in lines { asks_for(line.words().list(), plan, name, wish) }
   }
 }
 
@@ -170,22 +165,22 @@ spec fn are_limits_on(limits: Limits, plan: Plan, lines: [Str]) -> Bool {
 }
 
 // A reply that's still being read.
-type Draft { edits: Map<Text, Wish> = Map(), limits: Limits = Map(), verdict: Verdict? = none }
+type Draft { wishes: Map<Text, Wish> = Map(), limits: Limits = Map(), verdict: Verdict? = none }
 
 fn Draft.read_line(edit self, plan: Plan, words: [Str]) {
   claim if succeeds { old @verdict is none }
   claim if succeeds { (@verdict is some(:approve)) == (words == ["approve"]) }
   claim if succeeds and not is_limit(words) {
-    if @verdict is some(:approve) { (old @edits).is_empty() } else { not @edits.is_empty() }
+    if @verdict is some(:approve) { (old @wishes).is_empty() } else { not @wishes.is_empty() }
   }
 
-  claim every name, change in old @edits { @edits.get(name) == change }
-  claim if succeeds and is_edit(words) { has_edit(@edits, plan, words) }
-  claim every name, change in @edits {
-    (old @edits).get(name) == change or asks_for(words, plan, name, change)
+  claim every name, wish in old @wishes { @wishes.get(name) == wish }
+  claim if succeeds and is_wish(words) { has_wish(@wishes, plan, words) }
+  claim every name, wish in @wishes {
+    (old @wishes).get(name) == wish or asks_for(words, plan, name, wish)
   }
 
-  claim if succeeds and @verdict is some(:propose(proposal)) { identical(proposal.edits, @edits) }
+  claim if succeeds and @verdict is some(:propose(request)) { identical(request.wishes, @wishes) }
 
   claim if succeeds and is_limit(words) { parse_limit(plan, words) returns _ }
   claim if succeeds {
@@ -200,22 +195,22 @@ fn Draft.read_line(edit self, plan: Plan, words: [Str]) {
   if @verdict is not none { fail Problem.after_verdict }
   match words {
     ["approve"] => {
-      if not @edits.is_empty() { fail Problem.approved_edits }
+      if not @wishes.is_empty() { fail Problem.approved_edits }
       check_limits(plan, @limits)
       @verdict = :approve
     }
     ["propose", ..] => {
-      if @edits.is_empty() { fail Problem.no_edits }
-      @verdict = :propose(Request { edits: @edits, reason: words[1..].join(" ") })
+      if @wishes.is_empty() { fail Problem.no_edits }
+      @verdict = :propose(Request { wishes: @wishes, reason: words[1..].join(" ") })
     }
     ["avoid", ..] => {
       (name, period) = parse_limit(plan, words)
       @limits.get_or_insert(name, []).push(period)
     }
     else => {
-      (name, change) = parse_edit(plan, words)
-      if @edits.has(name) { fail Problem.edited_twice }
-      @edits[name] = change
+      (name, wish) = parse_wish(plan, words)
+      if @wishes.has(name) { fail Problem.edited_twice }
+      @wishes[name] = wish
     }
   }
 }
@@ -236,23 +231,23 @@ spec fn says_approve(line: Str) -> Bool {
 }
 
 // The verdict comes last so that a reply that was cut short, as when the first command of a
-// pipeline dies, can't pass for an approval or for a smaller proposal.
+// pipeline dies, can't pass for an approval or for a smaller request.
 pub fn parse(plan: Plan, text: Str) -> Reply {
-  // Nothing else passes for an approval, and an approval is never read as a proposal.
+  // Nothing else passes for an approval, and an approval is never read as a request.
   claim if succeeds { (result.verdict is :approve) == is_approval(text) }
 
-  // No edit is lost on the way from the reply to the proposal.
-  claim if succeeds and result.verdict is :propose(proposal) {
+  // No wish is lost on the way from the reply to the request.
+  claim if succeeds and result.verdict is :propose(request) {
     every line in text.lines() {
-      if not plans.is_blank_or_comment(line) and is_edit(line.words().list()) {
-        has_edit(proposal.edits, plan, line.words().list())
+      if not plans.is_blank_or_comment(line) and is_wish(line.words().list()) {
+        has_wish(request.wishes, plan, line.words().list())
       }
     }
   }
 
-  // Nor does the proposal have an edit that the fixer didn't ask for.
-  claim if succeeds and result.verdict is :propose(proposal) {
-    are_written_on(proposal.edits, plan, text.lines())
+  // Nor does the request have a wish that the fixer didn't ask for.
+  claim if succeeds and result.verdict is :propose(request) {
+    are_written_on(request.wishes, plan, text.lines())
   }
 
   claim if succeeds { are_limits_on(result.limits, plan, text.lines()) }
@@ -269,21 +264,21 @@ pub fn parse(plan: Plan, text: Str) -> Reply {
       every done in lines[..index] { is_comment_or_limit(done) or says_approve(done) }
     }
 
-    invariant if draft.verdict is none and draft.edits.is_empty() {
+    invariant if draft.verdict is none and draft.wishes.is_empty() {
       every done in lines[..index] { is_comment_or_limit(done) }
     }
 
-    invariant if draft.verdict is some(:propose(proposal)) {
-      identical(proposal.edits, draft.edits)
+    invariant if draft.verdict is some(:propose(request)) {
+      identical(request.wishes, draft.wishes)
     }
 
     invariant every done in lines[..index] {
-      if not plans.is_blank_or_comment(done) and is_edit(done.words().list()) {
-        has_edit(draft.edits, plan, done.words().list())
+      if not plans.is_blank_or_comment(done) and is_wish(done.words().list()) {
+        has_wish(draft.wishes, plan, done.words().list())
       }
     }
 
-    invariant are_written_on(draft.edits, plan, lines[..index])
+    invariant are_written_on(draft.wishes, plan, lines[..index])
 
     // The limits are checked at `approve`, and no line can add one after that.
     invariant are_limits_on(draft.limits, plan, lines[..index])

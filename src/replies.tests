@@ -14,19 +14,19 @@ test "an approval may come with comments and blank lines" {
 }
 
 test "a proposal moves, adds and drops activities" {
-  edits = Map.of_pairs<Text, Wish>([
+  wishes = Map.of_pairs<Text, Wish>([
     ("run", placed("11:30", "12:30", ["crew=ana"])),
     ("bike", placed("16:00", "16:45", ["crew=ben"])),
     ("lab", :exact(:drop)),
   ])
   expect read_reply("move run 11:30\nadd bike 16:00 16:45 crew=ben\ndrop lab\npropose it's dark\n")
-    == Reply { verdict: :propose(Request { edits, reason: "it's dark" }) }
+    == Reply { verdict: :propose(Request { wishes, reason: "it's dark" }) }
 }
 
 test "a move with two times changes the length" {
-  edits = Map.of_pairs<Text, Wish>([("run", placed("09:00", "09:30", ["crew=ana"]))])
+  wishes = Map.of_pairs<Text, Wish>([("run", placed("09:00", "09:30", ["crew=ana"]))])
   expect read_reply("move run 09:00 09:30\npropose")
-    == Reply { verdict: :propose(Request { edits }) }
+    == Reply { verdict: :propose(Request { wishes }) }
 }
 
 test "a reply that's cut short anywhere is refused" {
@@ -87,9 +87,9 @@ test "limits come with either verdict, and may overlap" {
   (first, rest) = ("avoid run 11:00 24:00\n", "avoid lab 00:00 13:00\navoid run 10:00 12:00\n")
   expect read_reply("{first}{rest}approve") == Reply { verdict: :approve, limits }
 
-  edits = Map.of_pairs<Text, Wish>([("run", :exact(:drop))])
+  wishes = Map.of_pairs<Text, Wish>([("run", :exact(:drop))])
   expect read_reply("{first}drop run\n{rest}propose")
-    == Reply { verdict: :propose(Request { edits }), limits }
+    == Reply { verdict: :propose(Request { wishes }), limits }
 }
 
 test "a limit isn't an edit, can't follow the verdict and can't be on what the reply adds" {
