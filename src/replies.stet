@@ -132,11 +132,16 @@ spec fn asks_for(words: [Str], plan: Plan, name: Text, wish: Wish) -> Bool {
   parse_wish(plan, words) returns (its_name, its_wish) and its_name == name and its_wish == wish
 }
 
-// Whether each of these wishes is on one of these lines.
-spec fn are_written_on(wishes: Map<Text, Wish>, plan: Plan, lines: [Str]) -> Bool {
-  every name, wish in wishes {
-    any line in lines { asks_for(line.words().list(), plan, name, wish) }
-  }
+// Whether these are the wishes on these lines, with none lost and none made up.
+spec fn are_wishes_on(wishes: Map<Text, Wish>, plan: Plan, lines: [Str]) -> Bool {
+  (every line in lines {
+    if not plans.is_blank_or_comment(line) and is_wish(line.words().list()) {
+      has_wish(wishes, plan, line.words().list())
+    }
+  })
+    and every name, wish in wishes {
+      any line in lines { asks_for(line.words().list(), plan, name, wish) }
+    }
 }
 
 spec fn has_limit(limits: Limits, name: Text, period: Slot) -> Bool {
@@ -236,18 +241,9 @@ pub fn parse(plan: Plan, text: Str) -> Reply {
   // Nothing else passes for an approval, and an approval is never read as a request.
   claim if succeeds { (result.verdict is :approve) == is_approval(text) }
 
-  // No wish is lost on the way from the reply to the request.
+  // The reply has each wish and each limit that the fixer printed, and no other.
   claim if succeeds and result.verdict is :propose(request) {
-    every line in text.lines() {
-      if not plans.is_blank_or_comment(line) and is_wish(line.words().list()) {
-        has_wish(request.wishes, plan, line.words().list())
-      }
-    }
-  }
-
-  // Nor does the request have a wish that the fixer didn't ask for.
-  claim if succeeds and result.verdict is :propose(request) {
-    are_written_on(request.wishes, plan, text.lines())
+    are_wishes_on(request.wishes, plan, text.lines())
   }
 
   claim if succeeds { are_limits_on(result.limits, plan, text.lines()) }
@@ -272,13 +268,7 @@ pub fn parse(plan: Plan, text: Str) -> Reply {
       identical(request.wishes, draft.wishes)
     }
 
-    invariant every done in lines[..index] {
-      if not plans.is_blank_or_comment(done) and is_wish(done.words().list()) {
-        has_wish(draft.wishes, plan, done.words().list())
-      }
-    }
-
-    invariant are_written_on(draft.wishes, plan, lines[..index])
+    invariant are_wishes_on(draft.wishes, plan, lines[..index])
 
     // The limits are checked at `approve`, and no line can add one after that.
     invariant are_limits_on(draft.limits, plan, lines[..index])
