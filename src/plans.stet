@@ -21,6 +21,7 @@ pub table Problem | message: Str {
   past_midnight   | "the activity would end after 24:00"
   bad_status      | "the fourth word has to be pinned or movable"
   name_taken      | "the plan already has an activity of that name"
+  comment_as_name | "a name can't begin with #"
   mark_in_name    | "a name can't begin with a byte-order mark"
 }
 
@@ -75,8 +76,10 @@ pub fn Slot.moved_to(self, start: Minute) -> Slot {
 // Slots that only touch don't overlap.
 pub fn Slot.overlaps(self, other: Slot) -> Bool { @start < other.end and other.start < @end }
 
+// Every name has to read back from the printed plan. There a # would turn its line into a comment,
+// and a byte-order mark would be dropped from the first line.
 pub fn check_new_name(plan: Plan, name: Str) {
-  // If this activity came first in the printed plan, a reader would drop the mark from its name.
+  if name.starts_with("#") { fail Problem.comment_as_name }
   if name.starts_with("\u{feff}") { fail Problem.mark_in_name }
   if plan.has(name) { fail Problem.name_taken }
 }

@@ -20,7 +20,6 @@ pub data Reply { verdict: Verdict, limits: Limits = Map() }
 table Problem     | message: Str {
   unknown_line    | "expected move, add, drop, fit, avoid, propose or approve, with the words that it takes"
   unknown_name    | "the plan has no activity of that name"
-  comment_as_name | "a name can't begin with #"
   added_as_pinned | "only the planner can pin an activity"
   edited_twice    | "this reply has already edited that activity"
   approved_edits  | "a reply with edits has to end with propose"
@@ -45,15 +44,33 @@ pub fn Reply.limits_on(self, name: Str) -> [Slot] {
   periods
 }
 
-fn find(plan: Plan, name: Str) -> Activity { plan.get(name) else fail Problem.unknown_name }
+fn find(plan: Plan, name: Str) -> read Activity {
+  from plan
+
+  plan.get(name) else fail Problem.unknown_name
+}
+
+// Reads the words after `add`.
+fn parse_addition(plan: Plan, words: [Str]) -> (Text, Activity) {
+  [name, start, end, ..] = words else fail Problem.unknown_line
+  plans.check_new_name(plan, name)
+
+  // The status comes straight after the end, as in a plan, but `movable` may be left out.
+  rest = match words.get(3) {
+    some("pinned") => fail Problem.added_as_pinned
+    some("movable") => words[4..]
+    else => words[3..]
+  }
+
+  details = Frozen.of(rest.map(word => copy word))
+  (name, Activity { slot: plans.parse_slot(start, end), details })
+}
 
 fn parse_wish(plan: Plan, words: [Str]) -> (Text, Wish) {
   // `add` and a movable line of a plan give exactly that activity, if the name can be used.
   claim if words.first() is some("add")
       and plans.parse_activity(words[1..]) returns (name, activity) {
-    if not activity.is_pinned
-        and not name.starts_with("#")
-        and plans.check_new_name(plan, name) succeeds {
+    if not activity.is_pinned and plans.check_new_name(plan, name) succeeds {
       succeeds and result.0 == name and result.1 == :exact(:place(activity))
     }
   }
@@ -71,22 +88,12 @@ fn parse_wish(plan: Plan, words: [Str]) -> (Text, Wish) {
     }
     ["move", name, start, end] =>
       (name, :exact(:place(Activity { ..find(plan, name), slot: plans.parse_slot(start, end) })))
-    ["add", name, start, end, ..] => {
-      if name.starts_with("#") { fail Problem.comment_as_name }
-      plans.check_new_name(plan, name)
-
-      // The status comes straight after the end, as in a plan, but `movable` may be left out.
-      rest = match words.get(4) {
-        some("pinned") => fail Problem.added_as_pinned
-        some("movable") => words[5..]
-        else => words[4..]
-      }
-
-      details = Frozen.of(rest.map(word => copy word))
-      (name, :exact(:place(Activity { slot: plans.parse_slot(start, end), details })))
+    ["add", ..] => {
+      (name, activity) = parse_addition(plan, words[1..])
+      (name, :exact(:place(activity)))
     }
     ["drop", name] => {
-      if not plan.has(name) { fail Problem.unknown_name }
+      _ = find(plan, name)
       (name, :exact(:drop))
     }
     ["fit", name] => (name, :fit(find(plan, name)))
@@ -96,7 +103,7 @@ fn parse_wish(plan: Plan, words: [Str]) -> (Text, Wish) {
 
 fn parse_limit(plan: Plan, words: [Str]) -> (Text, Slot) {
   ["avoid", name, from, to] = words else fail Problem.unknown_line
-  if not plan.has(name) { fail Problem.unknown_name }
+  _ = find(plan, name)
   (name, plans.parse_slot(from, to))
 }
 

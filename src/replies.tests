@@ -42,7 +42,7 @@ test "one bad line spoils the whole reply" {
     ("approve not", Problem.unknown_line.message),
     ("move swim 11:00", Problem.unknown_name.message),
     ("drop swim", Problem.unknown_name.message),
-    ("add #swim 11:00 12:00", Problem.comment_as_name.message),
+    ("add #swim 11:00 12:00", plans.Problem.comment_as_name.message),
     ("move lab 11:00", Problem.edited_twice.message),
     ("approve", Problem.approved_edits.message),
     ("add run 11:00 12:00", plans.Problem.name_taken.message),
