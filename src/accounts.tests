@@ -1,6 +1,7 @@
 import tasks
 import ./negotiations { Negotiation }
 import ./replies
+import ./plans
 
 const day = "call 08:00 08:15 pinned\nrun 09:00 10:00 movable\nlab 13:00 15:00 movable\n"
 
