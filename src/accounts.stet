@@ -67,24 +67,35 @@ fn describe_periods(periods: RuledOut) -> Text {
   list_and_count(periods.first.map(period => "{period}"), periods.count)
 }
 
-fn describe_no_room(crowded: NoRoom, fixers: [Text]) -> Text {
-  var parts = List<Text>()
+// The ranks of the fixers whose limits left no room.
+fn limiters_of(crowded: NoRoom) -> List<Size> {
+  var ranks = List<Size>()
   for rank, periods in crowded.limits {
-    if periods.count == 0 { continue }
-    parts.push("{fixers[rank]} rules out {describe_periods(periods)}")
+    if periods.count > 0 { ranks.push(rank) }
   }
 
+  ranks
+}
+
+fn describe_no_room(crowded: NoRoom, fixers: [Text]) -> Text {
+  parts = limiters_of(crowded)
+    .map(rank => "{fixers[rank]} rules out {describe_periods(crowded.limits[rank])}")
   "there's no room for {crowded.activity}: {parts.join("; ")}"
 }
 
-// Periods may shift from round to round. It's still the same lack of room if the activity and the
-// fixers that limit it are the same.
-fn gist_of(obstacle: Obstacle) -> Text {
+// What an objection comes down to. A fixer's objections with the same gist are told once. Periods
+// may shift from round to round, so a lack of room only has the ranks of the fixers that cause it.
+type Gist =
+  | no_room(activity: Text, limiters: List<Size>)
+  | pinned(activity: Text)
+  | outranked(winner: Size, activity: Text)
+  | changes_nothing
+
+fn gist_of(obstacle: Obstacle) -> Gist {
   match obstacle {
-    :no_room(crowded) =>
-      "no room {crowded.activity} {crowded.limits.map(periods => periods.count == 0)}"
-    :pinned(activity) => "pinned {activity}"
-    :outranked(winner, activity) => "outranked {winner} {activity}"
+    :no_room(crowded) => :no_room(crowded.activity, limiters_of(crowded))
+    :pinned(activity) => :pinned(activity)
+    :outranked(winner, activity) => :outranked(winner, activity)
   }
 }
 
@@ -100,19 +111,20 @@ fn describe_obstacle(obstacle: Obstacle, fixers: [Text]) -> Text {
 // plan already had.
 fn tell_objections(cycle: Cycle, fixers: [Text], fights: Fights, say: fn(Str)) {
   fighters = Set.of(fights.values().flat_map(fight => fight.keys()))
-  var described = Set<(Size, Text)>()
+  var told = Set<(Size, Gist)>()
   for round in cycle.rounds {
     for rank, ruling in round {
-      (reason, setback) = match ruling {
+      (gist, reason, setback) = match ruling {
         :left_out(request, obstacle) =>
-          (reason_in_parentheses(request.reason), describe_obstacle(obstacle, fixers))
+          (gist_of(obstacle), request.reason[..], describe_obstacle(obstacle, fixers))
         :applied(proposal) if not fighters.has(rank) =>
-          (reason_in_parentheses(proposal.reason), "its proposal changes nothing")
+          (Gist.changes_nothing, proposal.reason[..], "its proposal changes nothing")
         :applied(_) | :approved => continue
       }
 
-      gist = if ruling is :left_out(_, obstacle) { gist_of(obstacle) } else { setback }
-      if described.add((rank, gist)) { say("{fixers[rank]} objects{reason}, but {setback}") }
+      if told.add((rank, gist)) {
+        say("{fixers[rank]} objects{reason_in_parentheses(reason)}, but {setback}")
+      }
     }
   }
 }
