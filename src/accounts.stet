@@ -13,7 +13,7 @@ const fights_in_detail = 3
 const fights_named = 20
 
 // A cycle, and the fixers' names in order of precedence.
-pub data Account { cycle: Cycle, fixers: List<Text> }
+pub data Account { cycle: Cycle, fixer_names: List<Text> }
 
 fn reason_in_parentheses(reason: Str) -> Text {
   if reason.is_empty() { "" } else { " ({reason})" }
@@ -41,18 +41,18 @@ fn describe_change(change: Change) -> Text {
   "moves it from {before} to {after}"
 }
 
-fn describe_part(fixer: Str, part: Part) -> Text {
+fn describe_part(fixer_name: Str, part: Part) -> Text {
   change = describe_change(part.first_change)
-  first = "round {part.round}: {fixer} {change}{reason_in_parentheses(part.reason)}"
+  first = "round {part.round}: {fixer_name} {change}{reason_in_parentheses(part.reason)}"
   if part.changes == 1 { return first }
   "{first}, and changes it {(part.changes - 1).with_noun("more time", "more times")}"
 }
 
-fn tell_fights(fights: Fights, fixers: [Text], say: fn(Str)) {
+fn tell_fights(fights: Fights, fixer_names: [Text], say: fn(Str)) {
   for _, group in fights.entry_list().group_by(fight => fight.value.keys().sorted()) {
     for fight in group.first_items(fights_in_detail) {
-      say(headline(fight.key, fight.value.keys().map(rank => fixers[rank])))
-      for rank, part in fight.value { say("  {describe_part(fixers[rank], part)}") }
+      say(headline(fight.key, fight.value.keys().map(rank => fixer_names[rank])))
+      for rank, part in fight.value { say("  {describe_part(fixer_names[rank], part)}") }
     }
 
     if group.size > fights_in_detail {
@@ -77,9 +77,9 @@ fn limiters_of(crowded: NoRoom) -> List<Size> {
   ranks
 }
 
-fn describe_no_room(crowded: NoRoom, fixers: [Text]) -> Text {
+fn describe_no_room(crowded: NoRoom, fixer_names: [Text]) -> Text {
   parts = limiters_of(crowded)
-    .map(rank => "{fixers[rank]} rules out {describe_periods(crowded.limits[rank])}")
+    .map(rank => "{fixer_names[rank]} rules out {describe_periods(crowded.limits[rank])}")
   "there's no room for {crowded.activity}: {parts.join("; ")}"
 }
 
@@ -99,31 +99,31 @@ fn gist_of(obstacle: Obstacle) -> Gist {
   }
 }
 
-fn describe_obstacle(obstacle: Obstacle, fixers: [Text]) -> Text {
+fn describe_obstacle(obstacle: Obstacle, fixer_names: [Text]) -> Text {
   match obstacle {
-    :no_room(crowded) => describe_no_room(crowded, fixers)
+    :no_room(crowded) => describe_no_room(crowded, fixer_names)
     :pinned(activity) => "{activity} is pinned"
-    :outranked(winner, activity) => "{fixers[winner]} has precedence on {activity}"
+    :outranked(winner, activity) => "{fixer_names[winner]} has precedence on {activity}"
   }
 }
 
 // Has a line for each obstacle that a fixer met, and for each fixer that only asked for what the
 // plan already had.
-fn tell_objections(cycle: Cycle, fixers: [Text], fights: Fights, say: fn(Str)) {
+fn tell_objections(cycle: Cycle, fixer_names: [Text], fights: Fights, say: fn(Str)) {
   fighters = Set.of(fights.values().flat_map(fight => fight.keys()))
   var told = Set<(Size, Gist)>()
   for round in cycle.rounds {
     for rank, ruling in round {
       (gist, reason, setback) = match ruling {
         :left_out(request, obstacle) =>
-          (gist_of(obstacle), request.reason[..], describe_obstacle(obstacle, fixers))
+          (gist_of(obstacle), request.reason[..], describe_obstacle(obstacle, fixer_names))
         :applied(proposal) if not fighters.has(rank) =>
           (Gist.changes_nothing, proposal.reason[..], "its proposal changes nothing")
         :applied(_) | :approved => continue
       }
 
       if told.add((rank, gist)) {
-        say("{fixers[rank]} objects{reason_in_parentheses(reason)}, but {setback}")
+        say("{fixer_names[rank]} objects{reason_in_parentheses(reason)}, but {setback}")
       }
     }
   }
@@ -140,20 +140,20 @@ pub fn summary(cycle: Cycle) -> Text {
 // may give the same long reason.
 pub fn Account.tell(self, say: fn(Str)) {
   // The fights that are put into words are this cycle's, among these fixers.
-  claim before tell_fights(told, names, _) {
-    identical(told, find_fights(@cycle)) and names == @fixers
+  claim before tell_fights(told, fixer_names, _) {
+    identical(told, find_fights(@cycle)) and fixer_names == @fixer_names
   }
 
   fights = find_fights(@cycle)
-  tell_fights(fights, @fixers, say)
-  tell_objections(@cycle, @fixers, fights, say)
+  tell_fights(fights, @fixer_names, say)
+  tell_objections(@cycle, @fixer_names, fights, say)
 }
 
 // `answers` are the replies in the last round, where at least one fixer didn't approve.
-pub fn describe_giving_up(round: Int, answers: [Reply], fixers: [Text]) -> Text {
+pub fn describe_giving_up(round: Int, answers: [Reply], fixer_names: [Text]) -> Text {
   var objectors = List<Text>()
   for rank, answer in answers {
-    if answer.verdict is not :approve { objectors.push(fixers[rank]) }
+    if answer.verdict is not :approve { objectors.push(fixer_names[rank]) }
   }
 
   "gave up after round {round}, with {list_in_words(objectors)} still objecting"

@@ -17,7 +17,7 @@ fn cycle_of(plan: Str, rounds: [[Str]]) -> Cycle {
 }
 
 fn account_of(rounds: [[Str]], plan: Str = day) -> Text {
-  account = Account { cycle: cycle_of(plan, rounds), fixers: ["power", "exercise", "comms"] }
+  account = Account { cycle: cycle_of(plan, rounds), fixer_names: ["power", "exercise", "comms"] }
   var text = summary(account.cycle)
   account.tell(line => text.add("\n{line}"))
   text
@@ -167,7 +167,7 @@ fn Bulk.filler(self, part: Bulk, piece: Str) -> Text {
   if self == part { piece.repeat(100_000 / piece.size) } else { "" }
 }
 
-data Quarrel { plan: Text, fixers: List<Text>, rounds: List<List<Text>> }
+data Quarrel { plan: Text, fixer_names: List<Text>, rounds: List<List<Text>> }
 
 // The first fixer moves every activity, while each lower one asks for `edit_line` on its share of
 // them. Then the lower ones move them back.
@@ -181,20 +181,20 @@ fn quarrel(bulk: Bulk, activities: Size, lower_fixers: Size, edit_line: Str) -> 
   opening = lines_for(names, "move NAME 11:00")
     + bulk.filler(:limits, "avoid run 00:00 01:00\n")
     + "propose {bulk.filler(:reason, "dark ")}"
-  var fixers: List<Text> = ["power{bulk.filler(:fixer_name, "x")}"]
+  var fixer_names: List<Text> = ["power{bulk.filler(:fixer_name, "x")}"]
   var there: List<Text> = [opening], back: List<Text> = ["approve"]
   for index in 0..lower_fixers {
     share = if lower_fixers == 1 { names[..] } else { names[index % activities..][..1] }
-    fixers.push("fixer-{index}")
+    fixer_names.push("fixer-{index}")
     there.push(lines_for(share, edit_line) + "propose")
     back.push(lines_for(share, "move NAME 09:00") + "propose")
   }
 
-  Quarrel { plan, fixers, rounds: [there, back] }
+  Quarrel { plan, fixer_names, rounds: [there, back] }
 }
 
 fn Quarrel.input_size(self) -> Int {
-  @plan.size + @fixers.join("").size + @rounds.sum(texts => texts.join("").size)
+  @plan.size + @fixer_names.join("").size + @rounds.sum(texts => texts.join("").size)
 }
 
 // A copy of the long part for each activity, fixer or line would take at least 7 MB.
@@ -208,7 +208,7 @@ test "a fight takes memory in proportion to its input, whichever part of that is
   told = tasks.isolated(limits, () => {
     cycle = cycle_of(given.plan, rounds.map(texts => texts[..]))
     var count = 0
-    Account { cycle, fixers: given.fixers }.tell(line => {
+    Account { cycle, fixer_names: given.fixer_names }.tell(line => {
       if line.starts_with("  round 1: power") { count += 1 }
     })
 

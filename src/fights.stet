@@ -1,4 +1,5 @@
-// Finds which fixers fight over which activities in a cycle. accounts.stet puts that into words.
+// Finds which fixers fight over which activities in a cycle. A fixer is known here by its rank, and
+// accounts.stet puts the fights into words.
 import ./merging { Ruling }
 import ./negotiations { Cycle, Round }
 import ./plans { Plan, Slot }
@@ -16,49 +17,49 @@ pub type Fight = Map<Size, Part>
 // The fight over each activity, by the activity's name.
 pub type Fights = Map<Text, Fight>
 
-// Whether one of these rulings applied an edit of this fixer's to the activity.
-spec fn was_edited_by(round: [Ruling], fixer: Size, activity: Text) -> Bool {
-  round.get(fixer) is some(:applied(proposal)) and proposal.edits.has(activity)
+// Whether one of these rulings applied an edit to the activity from the fixer at `rank`.
+spec fn was_edited_by(round: [Ruling], rank: Size, activity: Text) -> Bool {
+  round.get(rank) is some(:applied(proposal)) and proposal.edits.has(activity)
 }
 
-// Whether an edit of this fixer's changed the activity in one of the cycle's first rounds.
-spec fn was_changed_by(cycle: Cycle, rounds: Int, fixer: Size, activity: Text) -> Bool {
+// Whether an edit from the fixer at `rank` changed the activity in one of the cycle's first rounds.
+spec fn was_changed_by(cycle: Cycle, rounds: Int, rank: Size, activity: Text) -> Bool {
   any index in 0..min(rounds, cycle.rounds.size) {
     cycle.path[index].get(activity) != cycle.path[index + 1].get(activity)
-      and was_edited_by(cycle.rounds[index], fixer, activity)
+      and was_edited_by(cycle.rounds[index], rank, activity)
   }
 }
 
-spec fn is_listed(fights: Fights, activity: Text, fixer: Size) -> Bool {
-  fights.get(activity) is some(fight) and fight.has(fixer)
+spec fn is_listed(fights: Fights, activity: Text, rank: Size) -> Bool {
+  fights.get(activity) is some(fight) and fight.has(rank)
 }
 
 // Adds what each fixer changed in a round that led from `before` to `after`.
 fn note_changes(edit fights: Fights, round: Round, number: Int, before: Plan, after: Plan) {
   from round
 
-  claim every activity: Text, fixer: Size {
-    is_listed(fights, activity, fixer)
-      == (is_listed(old fights, activity, fixer)
-        or (before.get(activity) != after.get(activity) and was_edited_by(round, fixer, activity)))
+  claim every activity: Text, rank: Size {
+    is_listed(fights, activity, rank)
+      == (is_listed(old fights, activity, rank)
+        or (before.get(activity) != after.get(activity) and was_edited_by(round, rank, activity)))
   }
 
-  for rank, ruling in round {
-    invariant every activity: Text, fixer: Size {
-      is_listed(fights, activity, fixer)
-        == (is_listed(old fights, activity, fixer)
+  for current, ruling in round {
+    invariant every activity: Text, rank: Size {
+      is_listed(fights, activity, rank)
+        == (is_listed(old fights, activity, rank)
           or (before.get(activity) != after.get(activity)
-            and was_edited_by(round[..rank], fixer, activity)))
+            and was_edited_by(round[..current], rank, activity)))
     }
 
     :applied(proposal) = ruling else continue
     spec so_far = fights
     for name, _ in proposal.edits {
-      invariant every activity: Text, fixer: Size {
-        is_listed(fights, activity, fixer)
-          == (is_listed(so_far, activity, fixer)
+      invariant every activity: Text, rank: Size {
+        is_listed(fights, activity, rank)
+          == (is_listed(so_far, activity, rank)
             or (before.get(activity) != after.get(activity)
-              and fixer == rank
+              and rank == current
               and proposal.edits.has(activity)
               and not _rest.has(activity)))
       }
@@ -67,7 +68,7 @@ fn note_changes(edit fights: Fights, round: Round, number: Int, before: Plan, af
       first_change = Change { before: before.get(name)?.slot, after: after.get(name)?.slot }
       part = Part { round: number, first_change, reason: proposal.reason }
       edit fight = fights.get_or_insert(name, Map())
-      fight.get_or_insert(rank, part).changes += 1
+      fight.get_or_insert(current, part).changes += 1
     }
   }
 }
@@ -77,9 +78,8 @@ pub fn find_fights(cycle: Cycle) -> Fights {
   // A fixer is listed under an activity just when it changed that activity in the cycle. The two
   // plans in the condition have one text, and plans.tests checks that such plans are equal.
   claim if cycle.path[0] == cycle.plan {
-    every activity: Text, fixer: Size {
-      is_listed(result, activity, fixer)
-        == was_changed_by(cycle, cycle.rounds.size, fixer, activity)
+    every activity: Text, rank: Size {
+      is_listed(result, activity, rank) == was_changed_by(cycle, cycle.rounds.size, rank, activity)
     }
   }
 
@@ -90,8 +90,8 @@ pub fn find_fights(cycle: Cycle) -> Fights {
     }
 
     invariant if cycle.path[0] == cycle.plan {
-      every activity: Text, fixer: Size {
-        is_listed(fights, activity, fixer) == was_changed_by(cycle, index, fixer, activity)
+      every activity: Text, rank: Size {
+        is_listed(fights, activity, rank) == was_changed_by(cycle, index, rank, activity)
       }
     }
 

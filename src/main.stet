@@ -129,9 +129,9 @@ fn circulate(roster: [Fixer], first_plan: Plan, options: Options) -> Plan {
   }
 
   // Each fixer goes by its own name in the account.
-  claim if fails Failure { account: some(Account { fixers: labels, .. }), .. } {
-    labels.size == roster.size
-      and every rank in 0..roster.size { labels[rank] == roster[rank].name }
+  claim if fails Failure { account: some(Account { fixer_names, .. }), .. } {
+    fixer_names.size == roster.size
+      and every rank in 0..roster.size { fixer_names[rank] == roster[rank].name }
   }
 
   // The run ends without a plan for just these three reasons.
@@ -151,7 +151,7 @@ fn circulate(roster: [Fixer], first_plan: Plan, options: Options) -> Plan {
     }
   }
 
-  names = roster.map(fixer => fixer.name)
+  fixer_names = roster.map(fixer => fixer.name)
   var negotiation = Negotiation(first_plan)
   loop {
     invariant fixers.ask_all.calls.size == negotiation.rounds.size
@@ -175,12 +175,12 @@ fn circulate(roster: [Fixer], first_plan: Plan, options: Options) -> Plan {
       some(:deadlocked(cycle)) => fail Failure {
         exit: :deadlocked,
         message: accounts.summary(cycle),
-        account: Account { cycle, fixers: names },
+        account: Account { cycle, fixer_names },
       }
     }
 
     if round == options.max_rounds {
-      message = accounts.describe_giving_up(round, answers, names)
+      message = accounts.describe_giving_up(round, answers, fixer_names)
       fail Failure { exit: :out_of_rounds, message }
     }
   }
