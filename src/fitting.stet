@@ -42,6 +42,7 @@ spec fn is_possible(start: Int, length: Int, limits: [[Slot]], rank: Int) -> Boo
 
 // Whether `start` is left for the fixer at `rank`, once the first `count` fixers have been taken.
 spec fn is_left(start: Int, length: Int, limits: [[Slot]], rank: Size, count: Int) -> Bool {
+  claim if result { is_possible(start, length, limits, rank) }
   decreases count
 
   if count <= rank + 1 { return is_possible(start, length, limits, rank) }
@@ -166,40 +167,49 @@ fn nearest_clear_slot(slot: Slot, periods: [Slot], step: Step) -> Slot? {
   Slot { start, end: start + slot.length() }
 }
 
-// `limits` has each fixer's periods for the activity, in order of precedence, and `rank` is the
-// position of the fixer that asks. Returns none if there's no room.
-fn find_slot(slot: Slot, limits: [[Slot]], rank: Size, step: Step) -> Slot? {
+// The periods of the fixer at `rank` and of every higher one, which a fit has to keep.
+fn required_periods(limits: [[Slot]], rank: Size) -> List<Slot> {
   require rank < limits.size
-  claim (result is not none) == has_room(slot, limits, rank)
-  claim if result is some(found) { is_best(found, slot, limits, rank, step) }
-
-  // With a step of 1, nothing is rounded.
-  claim if step == 1 and result is some(found) { is_nearest(found.start, slot, limits, rank) }
-
-  // Whatever the step is and the lower fixers say, it's never put where this fixer or a higher one
-  // ruled it out.
-  claim if result is some(found) {
-    every periods in limits[..rank + 1] {
-      every period in periods { found.end <= period.start or period.end <= found.start }
-    }
+  claim every start: Int, length: Int {
+    is_possible(start, length, limits, rank)
+      == (is_in_day(start, length) and is_clear(start, length, result))
   }
 
-  // Nor is it ever moved to an odd time while a mark is open.
-  claim if result is some(found) and found != slot and found.start % step != 0 {
-    every mark: Int { not is_open_mark(mark, slot.length(), limits, rank, step) }
-  }
-
-  spec length = slot.length()
-  var kept = List<Slot>()
+  var required = List<Slot>()
   for index, periods in limits[..rank + 1] {
-    invariant every start: Int {
-      is_clear(start, length, kept)
+    invariant every start: Int, length: Int {
+      is_clear(start, length, required)
         == every done in limits[..index] { is_clear(start, length, done) }
     }
 
-    kept.extend(periods)
+    required.extend(periods)
   }
 
+  required
+}
+
+// The slot that a fit finds before it's rounded, and all the periods that it has kept clear of.
+data Found { slot: Slot, kept: List<Slot> }
+
+// Starts from the required periods, and adds each lower fixer's if they leave some time. Returns
+// none if there's no room.
+fn find_nearest(slot: Slot, limits: [[Slot]], rank: Size) -> Found? {
+  require rank < limits.size
+  claim (result is not none) == has_room(slot, limits, rank)
+  claim if result is some(found) {
+    found.slot.length() == slot.length() and is_nearest(found.slot.start, slot, limits, rank)
+  }
+
+  // The starts that are left are those that are clear of what it kept.
+  claim if result is some(found) {
+    every start: Int {
+      is_left(start, slot.length(), limits, rank, limits.size)
+        == (is_in_day(start, slot.length()) and is_clear(start, slot.length(), found.kept))
+    }
+  }
+
+  spec length = slot.length()
+  var kept = required_periods(limits, rank)
   var best = try nearest_clear_slot(slot, kept, step: 1)
   for lower in rank + 1..limits.size {
     invariant every start: Int {
@@ -210,7 +220,7 @@ fn find_slot(slot: Slot, limits: [[Slot]], rank: Size, step: Step) -> Slot? {
     invariant best.length() == length and is_clear(best.start, length, kept)
     invariant every start: Int {
       if is_in_day(start, length) and is_clear(start, length, kept) {
-        is_preferred(best.start, start, slot.start) and is_possible(start, length, limits, rank)
+        is_preferred(best.start, start, slot.start)
       }
     }
 
@@ -224,10 +234,40 @@ fn find_slot(slot: Slot, limits: [[Slot]], rank: Size, step: Step) -> Slot? {
     kept.extend(periods)
   }
 
-  if best == slot or best.start % step == 0 { return best }
+  Found { slot: best, kept }
+}
 
-  // Rounding mustn't break a limit that was kept. If they leave no mark, the start isn't rounded.
-  nearest_clear_slot(best, kept, step) else best
+// Rounding mustn't break a limit that was kept. If they leave no mark, the start isn't rounded.
+fn Found.rounded(self, step: Step) -> Slot {
+  if @slot.start % step == 0 { return @slot }
+  nearest_clear_slot(@slot, @kept, step) else @slot
+}
+
+// `limits` has each fixer's periods for the activity, in order of precedence, and `rank` is the
+// position of the fixer that asks. Returns none if there's no room.
+fn find_slot(slot: Slot, limits: [[Slot]], rank: Size, step: Step) -> Slot? {
+  require rank < limits.size
+  claim (result is not none) == has_room(slot, limits, rank)
+  claim if result is some(given) { is_best(given, slot, limits, rank, step) }
+
+  // With a step of 1, nothing is rounded.
+  claim if step == 1 and result is some(given) { is_nearest(given.start, slot, limits, rank) }
+
+  // Whatever the step is and the lower fixers say, it's never put where this fixer or a higher one
+  // ruled it out.
+  claim if result is some(given) {
+    every periods in limits[..rank + 1] {
+      every period in periods { given.end <= period.start or period.end <= given.start }
+    }
+  }
+
+  // Nor is it ever moved to an odd time while a mark is open.
+  claim if result is some(given) and given != slot and given.start % step != 0 {
+    every mark: Int { not is_open_mark(mark, slot.length(), limits, rank, step) }
+  }
+
+  found = try find_nearest(slot, limits, rank)
+  if found.slot == slot { slot } else { found.rounded(step) }
 }
 
 // Each fixer's periods for this activity, in order of precedence.
