@@ -99,6 +99,8 @@ spec fn has_room(slot: Slot, limits: [[Slot]], rank: Size) -> Bool {
   any start: Int { is_possible(start, slot.end - slot.start, limits, rank) }
 }
 
+// This is Slot.overlaps for a start that the search is trying. That may put the activity outside
+// the day, where it can't be a Slot.
 fn is_in_the_way(period: Slot, start: Int, length: Int) -> Bool {
   period.start < start + length and start < period.end
 }
@@ -250,6 +252,9 @@ fn find_slot(slot: Slot, limits: [[Slot]], rank: Size, step: Step) -> Slot? {
   claim (result is not none) == has_room(slot, limits, rank)
   claim if result is some(given) { is_best(given, slot, limits, rank, step) }
 
+  // The next three follow from is_best, and are here to check it. It restates the rule, so a slip
+  // that's in both it and the code would still be proved, but could make one of these false.
+
   // With a step of 1, nothing is rounded.
   claim if step == 1 and result is some(given) { is_nearest(given.start, slot, limits, rank) }
 
@@ -271,7 +276,7 @@ fn find_slot(slot: Slot, limits: [[Slot]], rank: Size, step: Step) -> Slot? {
 }
 
 // Each fixer's periods for this activity, in order of precedence.
-fn limits_on(answers: [Reply], name: Str) -> List<[Slot]> {
+fn limits_by_fixer(answers: [Reply], name: Str) -> List<[Slot]> {
   claim result.size == answers.size
   claim every rank in 0..answers.size { result[rank] == (answers[rank].limits.get(name) else []) }
 
@@ -297,7 +302,7 @@ pub fn fit_all(request: Request, answers: [Reply], rank: Size, step: Step) -> Pr
   claim if succeeds {
     every name, wish in request.wishes {
       result.edits.get(name) is some(change)
-        and grants(change, wish, limits_on(answers, name), rank, step)
+        and grants(change, wish, limits_by_fixer(answers, name), rank, step)
     }
   }
 
@@ -308,11 +313,11 @@ pub fn fit_all(request: Request, answers: [Reply], rank: Size, step: Step) -> Pr
   // It only fails for a fit that has no room, and then says which limits that had to keep.
   claim if fails NoRoom { activity: name, limits: told } {
     request.wishes.get(name) is some(:fit(activity))
-      and not has_room(activity.slot, limits_on(answers, name), rank)
+      and not has_room(activity.slot, limits_by_fixer(answers, name), rank)
       and told.size == rank + 1
       and every higher in 0..=rank {
-        told[higher].first == limits_on(answers, name)[higher].first_items(5)
-          and told[higher].count == limits_on(answers, name)[higher].size
+        told[higher].first == limits_by_fixer(answers, name)[higher].first_items(5)
+          and told[higher].count == limits_by_fixer(answers, name)[higher].size
       }
   }
 
@@ -321,7 +326,7 @@ pub fn fit_all(request: Request, answers: [Reply], rank: Size, step: Step) -> Pr
     edits[name] = match wish {
       :exact(change) => change
       :fit(activity) => {
-        limits = limits_on(answers, name)
+        limits = limits_by_fixer(answers, name)
         slot = find_slot(activity.slot, limits, rank, step) else fail NoRoom {
           activity: name,
           limits: limits[..rank + 1].map(periods => RuledOut {

@@ -84,7 +84,8 @@ test "if the limits leave time but no mark, the start isn't rounded" {
   expect fitted("09:00-10:00", ["00:00-12:05 13:04-24:00"], step: 15) == "no room"
 }
 
-// The tickets' rules, word for word, on a list of every start.
+// README.md's rules for fits and marks, tried on a list of every start. It shares no code with
+// find_slot, so that one slip can't be in both.
 fn plain_start(slot: Slot, limits: [List<Slot>], rank: Size, step: Int) -> Int? {
   length = slot.end - slot.start
   var starts = List.filled_by(24 * 60 - length + 1, start => Int(start))
@@ -100,7 +101,7 @@ fn plain_start(slot: Slot, limits: [List<Slot>], rank: Size, step: Int) -> Int? 
   if rounded + length > 24 * 60 { rounded -= step }
   if starts.has(rounded) { return rounded }
 
-  // The limits outrank rounding, as NOTES.md says.
+  // The nearest mark breaks a limit that the fit kept, so it's passed over.
   marks = starts.filter(start => start % step == 0)
   marks.min_by(mark => ((mark - found).abs(), mark)) else found
 }
