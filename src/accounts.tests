@@ -1,19 +1,11 @@
 import tasks
-import ./negotiations { Negotiation }
-import ./replies
-import ./plans
+import ./negotiations { play }
 
 const day = "call 08:00 08:15 pinned\nrun 09:00 10:00 movable\nlab 13:00 15:00 movable\n"
 
-// Plays the replies that each round lists, in order of precedence.
 fn cycle_of(plan: Str, rounds: [[Str]]) -> Cycle {
-  var negotiation = Negotiation(plans.parse(plan))
-  for texts in rounds {
-    answers = texts.map(text => replies.parse(negotiation.plan, text))
-    if negotiation.hear(answers, step: 1) is some(:deadlocked(cycle)) { return cycle }
-  }
-
-  panic("these rounds don't form a cycle")
+  some(:deadlocked(cycle)) = play(plan, rounds) else panic("these rounds don't form a cycle")
+  cycle
 }
 
 fn account_of(rounds: [[Str]], plan: Str = day) -> Text {
