@@ -2,7 +2,6 @@
 # Runs the example's fixers on both of its days.
 set -eu
 . "$(dirname "$0")/helpers.sh"
-ln -s "$(dirname "$0")/../example" example
 
 expect_exit 0 "$PROGRAM" example/fixers.txt example/quiet-day.txt
 expect_text out 'briefing 07:30 07:45 pinned crew=all

@@ -2,7 +2,6 @@
 # Runs the example's second set of fixers, which use limits.
 set -eu
 . "$(dirname "$0")/helpers.sh"
-ln -s "$(dirname "$0")/../example" example
 
 # Runs them on the day in standard input, and expects this exit code. Any options follow it.
 mediate() {
@@ -88,9 +87,7 @@ comms rules out 00:00-15:10 and 15:50-24:00"
 
 # Drawn days all settle, and break nobody's rule. Each has a briefing, two meals and a video call,
 # and each of three crew members has a workout and two other jobs.
-cat > draw.awk <<'END'
-function below(n) { seed = (seed * 16807 + 12345) % 2147483647; return int(seed / 7) % n }
-function line(name, start, span, rest) { print name, clock(start), clock(start + span), rest }
+cat > day.awk <<'END'
 function job(name, span, rest) { line(name, 420 + 5 * below(144), span, "movable " rest) }
 BEGIN {
   line("briefing", 450, 15, "pinned crew=all")
@@ -121,7 +118,7 @@ NR == FNR { was[$1] = $2 }
 $2 != was[$1] && substr($2, 4) % 15 { print seed, $1, $2 }
 END
 for seed in $(seq 300); do
-  awk -v seed="$seed" -f example/times.awk -f draw.awk > day
+  draw_day "$seed" day.awk > day
   mediate 0 < day
   awk -f example/times.awk -f faults.awk out > faults
   expect_text faults ''

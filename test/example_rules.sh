@@ -3,14 +3,11 @@
 # breaks no rule, and an activity only moves if it broke one.
 set -eu
 . "$(dirname "$0")/helpers.sh"
-ln -s "$(dirname "$0")/../example" example
 
 # Each day has a meal, which may leave no room before it, and activities all over the day. Each has
 # one of the fixers' words, or one that resembles it, as its name or among its other words. A second
 # activity that's much like a meal isn't one.
-cat > draw.awk <<'END'
-function below(n) { seed = (seed * 16807 + 12345) % 2147483647; return int(seed / 7) % n }
-function line(name, start, span, rest) { print name, clock(start), clock(start + span), rest }
+cat > day.awk <<'END'
 function resembling(word,    way) {
   way = below(4)
   return way == 0 ? word "-ish" : way == 1 ? word "s" : way == 2 ? "was-" word : word ",no"
@@ -53,7 +50,7 @@ END { if (NR != 2 * FNR) print "activities were lost or added" }
 END
 
 for seed in $(seq 100); do
-  awk -v seed="$seed" -f example/times.awk -f draw.awk > day
+  draw_day "$seed" day.awk > day
   for fixers in example/limits/fixers.txt example/fixers.txt; do
     expect_exit 0 "$PROGRAM" "$fixers" day
     awk -f example/times.awk -f faults.awk day out | sed "s|^|$fixers, day $seed: |" > faults

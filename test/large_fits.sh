@@ -35,13 +35,12 @@ power objects, but there's no room for task-000001: power rules out 00:00-24:00"
 # These rule out every minute of the day many times over, and not in order.
 echo 'run 09:00 09:01 movable' > day
 cat > minutes.awk <<'END'
-function clock(minute) { return sprintf("%02d:%02d", minute / 60, minute % 60) }
 BEGIN {
   for (i = 0; i < 750000; i++) print "avoid run", clock(i * 7 % 1440), clock(i * 7 % 1440 + 1)
   print "fit run\npropose"
 }
 END
-echo 'power: awk -f minutes.awk' > fixers
+echo 'power: awk -f example/times.awk -f minutes.awk' > fixers
 expect_exit 1 timeout 60 "$PROGRAM" fixers day
 expect_text err "mediate: no agreement: round 1 left the plan as it was
 power objects, but there's no room for run: power rules out 00:00-00:01, 00:07-00:08, \
@@ -50,7 +49,6 @@ power objects, but there's no room for run: power rules out 00:00-00:01, 00:07-0
 # As many again rule out every mark but the last, and leave each minute between two marks.
 echo 'run 09:00 09:01 movable' > day
 cat > marks.awk <<'END'
-function clock(minute) { return sprintf("%02d:%02d", minute / 60, minute % 60) }
 $2 == "09:00" {
   for (i = 0; i < 750000; i++) print "avoid run", clock(i * 14 % 1438), clock(i * 14 % 1438 + 1)
   print "fit run\npropose"
@@ -58,6 +56,6 @@ $2 == "09:00" {
 }
 { print "approve" }
 END
-echo 'power: awk -f marks.awk' > fixers
+echo 'power: awk -f example/times.awk -f marks.awk' > fixers
 expect_exit 0 timeout 60 "$PROGRAM" --step 2 fixers day
 expect_text out 'run 23:58 23:59 movable'
