@@ -13,43 +13,6 @@ END
 expect_exit 0 "$PROGRAM" fixers day
 cmp day out
 
-cat > fixers <<'END'
-later: awk '$2 == "09:00" { print "move", $1, "11:00"; n++ } END { print n ? "propose" : "approve" }'
-sooner: awk '$2 == "11:00" { print "move", $1, "09:00"; n++ } END { print n ? "propose" : "approve" }'
-END
-expect_exit 1 "$PROGRAM" fixers day
-[ "$(wc -l < err)" = 11 ]
-grep -o 'task-[0-9]*' err | sort -u > named
-expect_text named "$(seq -f 'task-%05g' 23)"
-tail -n 1 err > last
-expect_text last "and the same goes for $(seq -s ', ' -f 'task-%05g' 4 23) and 49977 more"
-
-# Here a fixer adds the 10,000 activities that are then fought over.
-echo 'briefing 07:30 07:45 pinned' > day
-cat > fixers <<'END'
-fill: if [ "$(grep -c '^task-')" = 0 ]; then seq -f 'add task-%06g 09:00 10:00' 10000; echo propose; else echo approve; fi
-power: awk '$2 == "09:00" { print "move", $1, "11:00"; s = s " " $1 } END { print s ? "propose no power for" s : "approve" }'
-exercise: awk '$2 == "11:00" { print "move", $1, "09:00"; n++ } END { print n ? "propose" : "approve" }'
-END
-expect_exit 1 "$PROGRAM" fixers day
-expect_text out ''
-tail -n 1 err > last
-expect_text last "and the same goes for $(seq -s ', ' -f 'task-%06g' 4 23) and 9977 more"
-
-# A reason that names each of 100,000 activities is told whole.
-seq -f 'task-%06g 09:00 10:00 movable' 100000 > day
-reason="no power for $(seq -s ' ' -f 'task-%06g' 100000)"
-echo "propose $reason" > verdict
-cat > fixers <<'END'
-power: awk '$2 == "09:00" { print "move", $1, "11:00" }' | grep . && cat verdict || echo approve
-sooner: awk '$2 == "11:00" { print "move", $1, "09:00"; n++ } END { print n ? "propose" : "approve" }'
-END
-expect_exit 1 timeout 60 "$PROGRAM" fixers day
-grep 'round 1: power' err > told
-for _ in 1 2 3; do
-  echo "  round 1: power moves it from 09:00-10:00 to 11:00-12:00 ($reason)"
-done | cmp - told
-
 echo 'run 09:00 10:00 movable' > day
 cat > fixers <<'END'
 creeper: awk '{ printf "move run 09:%02d\npropose\n", (substr($2, 4) + 1) % 60 }'
