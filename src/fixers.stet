@@ -2,7 +2,8 @@
 import exec
 import io
 import tasks
-import ./plans { BadLine, Plan }
+import ./inputs { BadLine }
+import ./plans { Plan }
 import ./replies { Reply }
 
 pub data Fixer { name: Text, command: Text }
@@ -19,7 +20,7 @@ const max_output_mib = 16
 
 // Whether these are the fixers on these lines, one for each and in order.
 spec fn are_listed(roster: [Fixer], lines: [Str]) -> Bool {
-  entries = lines.filter(line => not plans.is_blank_or_comment(line))
+  entries = lines.filter(line => not inputs.is_blank_or_comment(line))
   roster.size == entries.size
     and every rank in 0..roster.size { parse_fixer(entries[rank]) == roster[rank] }
 }
@@ -41,17 +42,15 @@ pub fn parse(text: Str) -> List<Fixer> {
 
   var roster = List<Fixer>()
   lines = text.lines()
-  plans.check_line_ends(lines)
+  inputs.check_line_ends(lines)
   for index, line in lines {
     invariant are_listed(roster, lines[..index])
 
-    if plans.is_blank_or_comment(line) { continue }
+    if inputs.is_blank_or_comment(line) { continue }
     number = index + 1
     fixer = parse_fixer(line) else fail BadLine { number, message: "expected NAME: COMMAND" }
-
-    // Joining two files can put a mark here, where it would hide a # or a repeated name.
-    if fixer.name.starts_with("\u{feff}") {
-      fail BadLine { number, message: plans.Problem.mark_in_name.message }
+    inputs.check_name(fixer.name) catch problem {
+      fail BadLine { number, message: problem.message }
     }
 
     if roster.any(other => other.name == fixer.name) {

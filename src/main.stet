@@ -7,6 +7,7 @@ import sockets
 import ./accounts { Account }
 import ./fitting { Step }
 import ./fixers { Fixer }
+import ./inputs { BadLine }
 import ./merging
 import ./negotiations { Negotiation, Round }
 import ./plans { Plan }
@@ -58,7 +59,7 @@ table Exit      | code: u8 {
 // Why a run ends without printing a plan. Any account is told after the message.
 data Failure { exit: Exit, message: Text, account: Account? = none }
 
-fn read_input<T: Owned>(file: Path?, name: Str, parse: fn(Str) -> T fails plans.BadLine) -> T {
+fn read_input<T: Owned>(file: Path?, name: Str, parse: fn(Str) -> T fails BadLine) -> T {
   bytes = io.reader_or_stdin(file).read_all() catch e {
     fail Failure { exit: :bad_input, message: "{e.unquoted()}" }
   }

@@ -1,4 +1,5 @@
 // A crew's day plan, and the text that planners and fixers see it as.
+import ./inputs { BadLine }
 
 pub const minutes_per_day = 24 * 60
 
@@ -21,28 +22,6 @@ pub table Problem | message: Str {
   past_midnight   | "the activity would end after 24:00"
   bad_status      | "the fourth word has to be pinned or movable"
   name_taken      | "the plan already has an activity of that name"
-  comment_as_name | "a name can't begin with #"
-  mark_in_name    | "a name can't begin with a byte-order mark"
-}
-
-// A mistake in any of the program's inputs, which are all read by lines.
-pub data BadLine { number: Int, message: Text }
-
-pub BadLine is Shown {
-  fn text(self) -> Text { "line {@number}: {@message}" }
-}
-
-// An editor shows what follows a lone CR as a new line, but here it would join the line before.
-pub fn check_line_ends(lines: [Str]) {
-  index = lines.find_where(line => line.trim().has('\r')) else return
-  fail BadLine {
-    number: index + 1,
-    message: "a line has to end with LF or CR LF, and not with CR alone",
-  }
-}
-
-pub fn is_blank_or_comment(line: Str) -> Bool {
-  line.is_blank() or line.trim_start().starts_with("#")
 }
 
 pub fn parse_time(word: Str) -> Minute {
@@ -76,11 +55,8 @@ pub fn Slot.moved_to(self, start: Minute) -> Slot {
 // Slots that only touch don't overlap.
 pub fn Slot.overlaps(self, other: Slot) -> Bool { @start < other.end and other.start < @end }
 
-// Every name has to read back from the printed plan. There a # would turn its line into a comment,
-// and a byte-order mark would be dropped from the first line.
 pub fn check_new_name(plan: Plan, name: Str) {
-  if name.starts_with("#") { fail Problem.comment_as_name }
-  if name.starts_with("\u{feff}") { fail Problem.mark_in_name }
+  inputs.check_name(name)
   if plan.has(name) { fail Problem.name_taken }
 }
 
@@ -103,7 +79,7 @@ pub fn parse_activity(words: [Str]) -> (Text, Activity) {
 }
 
 spec fn describes(line: Str, name: Text, activity: Activity) -> Bool {
-  not is_blank_or_comment(line)
+  not inputs.is_blank_or_comment(line)
     and parse_activity(line.words().list()) returns (its_name, its_activity)
     and its_name == name
     and its_activity == activity
@@ -112,7 +88,7 @@ spec fn describes(line: Str, name: Text, activity: Activity) -> Bool {
 // Whether the plan has the activity on each of these lines, and no other.
 spec fn is_written_on(plan: Plan, lines: [Str]) -> Bool {
   (every line in lines {
-    is_blank_or_comment(line)
+    inputs.is_blank_or_comment(line)
       or (parse_activity(line.words().list()) returns (name, activity)
         and plan.get(name) == activity)
   })
@@ -127,17 +103,22 @@ pub fn parse(text: Str) -> Plan {
 
   var plan: Plan = Map()
   lines = text.lines()
-  check_line_ends(lines)
+  inputs.check_line_ends(lines)
   for index, line in lines {
     invariant is_written_on(plan, lines[..index])
 
-    if is_blank_or_comment(line) { continue }
+    if inputs.is_blank_or_comment(line) { continue }
     {
       (name, activity) = parse_activity(line.words().list())
       check_new_name(plan, name)
       plan[name] = activity
-    } catch problem {
-      fail BadLine { number: index + 1, message: problem.message }
+    } catch e {
+      message = match e {
+        Problem(problem) => problem.message
+        inputs.BadName(problem) => problem.message
+      }
+
+      fail BadLine { number: index + 1, message }
     }
   }
 

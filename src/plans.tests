@@ -25,18 +25,15 @@ test "a time outside the day, or in another form, is refused" {
 }
 
 test "a mistake is reported with its line" {
-  (line, problem) = each(
-    ("run 09:00 10:00", Problem.too_few_words),
-    ("run 09:00 10:00 pined", Problem.bad_status),
-    ("run 09:00 09:00 movable", Problem.ends_too_soon),
-    ("run 23:00 01:00 movable", Problem.ends_too_soon),
-    ("call 11:00 12:00 movable", Problem.name_taken),
-    ("\u{feff}run 07:00 08:00 pinned", Problem.mark_in_name),
+  (line, message) = each(
+    ("run 09:00 10:00", Problem.too_few_words.message),
+    ("run 09:00 10:00 pined", Problem.bad_status.message),
+    ("run 09:00 09:00 movable", Problem.ends_too_soon.message),
+    ("run 23:00 01:00 movable", Problem.ends_too_soon.message),
+    ("call 11:00 12:00 movable", Problem.name_taken.message),
+    ("\u{feff}run 07:00 08:00 pinned", inputs.BadName.mark.message),
   )
-  expect parse("call 08:00 08:15 pinned\n\n{line}") fails BadLine {
-    number: 3,
-    message: problem.message,
-  }
+  expect parse("call 08:00 08:15 pinned\n\n{line}") fails BadLine { number: 3, message }
 }
 
 test "a slot keeps its length when it moves, and stays inside the day" {

@@ -1,5 +1,6 @@
 // What a fixer says about a plan: any limits and wishes, one on each line, and then its verdict.
-import ./plans { Activity, BadLine, Plan, Slot }
+import ./inputs { BadLine }
+import ./plans { Activity, Plan, Slot }
 
 // What a fixer wants to become of one activity.
 pub type Edit = place(Activity) | drop
@@ -142,7 +143,7 @@ spec fn asks_for(words: [Str], plan: Plan, name: Text, wish: Wish) -> Bool {
 // Whether these are the wishes on these lines, with none lost and none made up.
 spec fn are_wishes_on(wishes: Map<Text, Wish>, plan: Plan, lines: [Str]) -> Bool {
   (every line in lines {
-    if not plans.is_blank_or_comment(line) and is_wish(line.words().list()) {
+    if not inputs.is_blank_or_comment(line) and is_wish(line.words().list()) {
       has_wish(wishes, plan, line.words().list())
     }
   })
@@ -164,7 +165,7 @@ spec fn rules_out(words: [Str], plan: Plan, name: Text, period: Slot) -> Bool {
 // Whether these are the limits on these lines, with none lost and none made up.
 spec fn are_limits_on(limits: Limits, plan: Plan, lines: [Str]) -> Bool {
   (every line in lines {
-    if not plans.is_blank_or_comment(line) and is_limit(line.words().list()) {
+    if not inputs.is_blank_or_comment(line) and is_limit(line.words().list()) {
       parse_limit(plan, line.words().list()) returns (name, period)
         and has_limit(limits, name, period)
     }
@@ -235,11 +236,11 @@ pub spec fn is_approval(text: Str) -> Bool {
 }
 
 spec fn is_comment_or_limit(line: Str) -> Bool {
-  plans.is_blank_or_comment(line) or is_limit(line.words().list())
+  inputs.is_blank_or_comment(line) or is_limit(line.words().list())
 }
 
 spec fn says_approve(line: Str) -> Bool {
-  not plans.is_blank_or_comment(line) and line.word_list() == ["approve"]
+  not inputs.is_blank_or_comment(line) and line.word_list() == ["approve"]
 }
 
 // The verdict comes last so that a reply that was cut short, as when the first command of a
@@ -260,7 +261,7 @@ pub fn parse(plan: Plan, text: Str) -> Reply {
 
   var draft = Draft {}
   lines = text.lines()
-  plans.check_line_ends(lines)
+  inputs.check_line_ends(lines)
   for index, line in lines {
     invariant (draft.verdict is some(:approve)) == any done in lines[..index] { says_approve(done) }
     invariant if draft.verdict is some(:approve) {
@@ -281,11 +282,12 @@ pub fn parse(plan: Plan, text: Str) -> Reply {
     invariant are_limits_on(draft.limits, plan, lines[..index])
     invariant if draft.verdict is some(:approve) { keeps_limits(plan, draft.limits) }
 
-    if plans.is_blank_or_comment(line) { continue }
+    if inputs.is_blank_or_comment(line) { continue }
     draft.read_line(plan, line.words().list()) catch e {
       message = match e {
         Problem(problem) => problem.message
         plans.Problem(problem) => problem.message
+        inputs.BadName(problem) => problem.message
         BrokenLimit(limit) => "the plan breaks this reply's limit on {limit.name}, {limit.period}"
       }
 

@@ -42,11 +42,11 @@ test "one bad line spoils the whole reply" {
     ("approve not", Problem.unknown_line.message),
     ("move swim 11:00", Problem.unknown_name.message),
     ("drop swim", Problem.unknown_name.message),
-    ("add #swim 11:00 12:00", plans.Problem.comment_as_name.message),
+    ("add #swim 11:00 12:00", inputs.BadName.comment.message),
     ("move lab 11:00", Problem.edited_twice.message),
     ("approve", Problem.approved_edits.message),
     ("add run 11:00 12:00", plans.Problem.name_taken.message),
-    ("add \u{feff}#swim 07:00 08:00", plans.Problem.mark_in_name.message),
+    ("add \u{feff}#swim 07:00 08:00", inputs.BadName.mark.message),
     ("move run 23:01", plans.Problem.past_midnight.message),
     ("move run noon", plans.Problem.bad_time.message),
     ("move run 11:00 11:00", plans.Problem.ends_too_soon.message),
