@@ -1,4 +1,4 @@
 # Highest precedence first. The commands are run from the project's top folder.
-power:    awk -f example/times.awk -f example/power.awk
-comms:    awk -f example/times.awk -f example/comms.awk
-exercise: awk -f example/times.awk -f example/exercise.awk
+power:    awk -f example/common.awk -f example/power.awk
+comms:    awk -f example/common.awk -f example/comms.awk
+exercise: awk -f example/common.awk -f example/exercise.awk

@@ -120,11 +120,11 @@ END
 for seed in $(seq 300); do
   draw_day "$seed" day.awk > day
   mediate 0 < day
-  awk -f example/times.awk -f faults.awk out > faults
+  awk -f example/common.awk -f faults.awk out > faults
   expect_text faults ''
 
   mediate 0 --step 15 < day
-  awk -f example/times.awk -f faults.awk out > faults
+  awk -f example/common.awk -f faults.awk out > faults
   expect_text faults ''
   awk -v seed="$seed" -f off_mark.awk day out >> off_mark
 done

@@ -53,7 +53,7 @@ for seed in $(seq 100); do
   draw_day "$seed" day.awk > day
   for fixers in example/limits/fixers.txt example/fixers.txt; do
     expect_exit 0 "$PROGRAM" "$fixers" day
-    awk -f example/times.awk -f faults.awk day out | sed "s|^|$fixers, day $seed: |" > faults
+    awk -f example/common.awk -f faults.awk day out | sed "s|^|$fixers, day $seed: |" > faults
     expect_text faults ''
   done
 done

@@ -27,5 +27,5 @@ expect_gone() {
 
 # Prints the day that the awk program in the file $2 draws from the seed $1.
 draw_day() {
-  awk -v seed="$1" -f example/times.awk -f "$(dirname "$0")/draw.awk" -f "$2"
+  awk -v seed="$1" -f example/common.awk -f "$(dirname "$0")/draw.awk" -f "$2"
 }

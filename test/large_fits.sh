@@ -40,7 +40,7 @@ BEGIN {
   print "fit run\npropose"
 }
 END
-echo 'power: awk -f example/times.awk -f minutes.awk' > fixers
+echo 'power: awk -f example/common.awk -f minutes.awk' > fixers
 expect_exit 1 timeout 60 "$PROGRAM" fixers day
 expect_text err "mediate: no agreement: round 1 left the plan as it was
 power objects, but there's no room for run: power rules out 00:00-00:01, 00:07-00:08, \
@@ -56,6 +56,6 @@ $2 == "09:00" {
 }
 { print "approve" }
 END
-echo 'power: awk -f example/times.awk -f marks.awk' > fixers
+echo 'power: awk -f example/common.awk -f marks.awk' > fixers
 expect_exit 0 timeout 60 "$PROGRAM" --step 2 fixers day
 expect_text out 'run 23:58 23:59 movable'
