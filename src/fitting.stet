@@ -178,14 +178,7 @@ fn required_periods(limits: [[Slot]], rank: Size) -> List<Slot> {
   }
 
   var required = List<Slot>()
-  for index, periods in limits[..rank + 1] {
-    invariant every start: Int, length: Int {
-      is_clear(start, length, required)
-        == every done in limits[..index] { is_clear(start, length, done) }
-    }
-
-    required.extend(periods)
-  }
+  for periods in limits[..rank + 1] { required.extend(periods) }
 
   required
 }

@@ -277,9 +277,9 @@ pub fn parse(plan: Plan, text: Str) -> Reply {
     }
 
     invariant are_wishes_on(draft.wishes, plan, lines[..index])
+    invariant are_limits_on(draft.limits, plan, lines[..index])
 
     // The limits are checked at `approve`, and no line can add one after that.
-    invariant are_limits_on(draft.limits, plan, lines[..index])
     invariant if draft.verdict is some(:approve) { keeps_limits(plan, draft.limits) }
 
     if inputs.is_blank_or_comment(line) { continue }
